@@ -1,0 +1,18 @@
+# Notes
+
+## Open questions
+- The spec doesn't say what a turn does when the block would no longer fit in the box. Here a turn is
+  never refused, since that could put some orientations out of reach. The block is nudged back
+  inside, and if it's too long for that, it sticks out and can't be set down.
+- The spec gives no time limit for a hint. Here it's five seconds for each press of the hint key.
+- The spec doesn't ask for saved progress, so nothing is kept after quitting.
+
+## Rules that must always hold
+1. Every puzzle can be finished with the slides and turns that I have.
+2. A slide or a turn never bends a block or makes it into its mirror image.
+3. Blocks that I've set down never overlap, stick out of the box or move by themselves, and I win
+   only when the box is full.
+4. A hint is a place that I can reach, and it leads to a full box that keeps what I've set down.
+5. I'm told that something has to come out only if that's true. A search that runs out of time says
+   just that.
+6. The hint on the screen is about the box as it is now.

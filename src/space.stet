@@ -125,6 +125,7 @@ pub spec fn signed_volume(a: Arrow, b: Arrow, c: Arrow, d: Arrow) -> Int {
 }
 
 pub spec fn turned_arrow(a: Arrow, turn: Turn) -> Arrow {
+  opaque
   match (turn.plane, turn.is_backward) {
     (:xy, false) => Arrow { ..a, x: -a.y, y: a.x }
     (:xz, false) => Arrow { ..a, x: -a.z, z: a.x }
@@ -148,6 +149,12 @@ pub proof fn turn_keeps_length(turn: Turn, a: Arrow) {
 
 // A quarter turn doesn't mirror anything.
 pub proof fn turn_keeps_handedness(turn: Turn, a: Arrow, b: Arrow, c: Arrow, d: Arrow) {
+  about signed_volume(
+    turned_arrow(a, turn),
+    turned_arrow(b, turn),
+    turned_arrow(c, turn),
+    turned_arrow(d, turn),
+  )
   claim signed_volume(
     turned_arrow(a, turn),
     turned_arrow(b, turn),

@@ -1,0 +1,150 @@
+// A block is some cells that move as one. Sliding and turning are the only ways to change one.
+import ./space { Axis, Point, Turn, arrow }
+
+// The first cell is the pivot, which stays where it is in a turn.
+pub type Block { pub readonly cells: List<Point> } where cells.size > 0
+
+// Returns a block of these cells, whose pivot is the one nearest to all the others.
+pub fn Block.new(cells: [Point]) -> Block {
+  require cells.size > 0
+
+  Block { cells: cells.sorted_by(cell => cells.sum(other => steps_between(cell, other))) }
+}
+
+fn steps_between(a: Point, b: Point) -> Int {
+  Axis.all.sum(axis => (a.along(axis) - b.along(axis)).abs())
+}
+
+// One block could be carried onto the other, with no bending and no mirror.
+pub spec fn is_congruent(a: Block, b: Block) -> Bool {
+  opaque
+  count = a.cells.size
+  b.cells.size == count
+    and every i in 0..count {
+      every j in 0..count { span(a, i, j) == span(b, i, j) }
+    }
+    and every i in 0..count {
+      every j in 0..count {
+        every k in 0..count {
+          every l in 0..count { twist(a, i, j, k, l) == twist(b, i, j, k, l) }
+        }
+      }
+    }
+}
+
+spec fn span(block: Block, i: Int, j: Int) -> Int {
+  require 0 <= i < block.cells.size, 0 <= j < block.cells.size
+
+  space.squared_length(arrow(block.cells[i], block.cells[j]))
+}
+
+spec fn twist(block: Block, i: Int, j: Int, k: Int, l: Int) -> Int {
+  require 0 <= i < block.cells.size, 0 <= j < block.cells.size
+  require 0 <= k < block.cells.size, 0 <= l < block.cells.size
+
+  cells = block.cells
+  space.signed_volume(
+    arrow(cells[0], cells[i]),
+    arrow(cells[0], cells[j]),
+    arrow(cells[0], cells[k]),
+    arrow(cells[0], cells[l]),
+  )
+}
+
+pub fn Block.moved(self, step: Point) -> Block {
+  claim is_congruent(self, result)
+
+  Block { cells: @cells.map(cell => cell.plus(step)) }
+}
+
+pub fn Block.turned(self, turn: Turn) -> Block {
+  claim is_congruent(self, result)
+
+  pivot = @cells[0]
+  turned = Block { cells: @cells.map(cell => cell.minus(pivot).turned(turn).plus(pivot)) }
+  prove every i, a in @cells {
+    every j, b in @cells {
+      arrow(turned.cells[i], turned.cells[j]) == space.turned_arrow(arrow(a, b), turn)
+    }
+  }
+
+  turned
+}
+
+// The lowest coordinate along each axis.
+pub fn Block.corner(self) -> Point {
+  var low = @cells[0]
+  for cell in @cells {
+    low = Point.from_axes(axis => min(low.along(axis), cell.along(axis)))
+  }
+
+  low
+}
+
+// The size of the smallest box that holds the block as it's turned now.
+pub fn Block.extent(self) -> Point {
+  var high = @cells[0]
+  for cell in @cells {
+    high = Point.from_axes(axis => max(high.along(axis), cell.along(axis)))
+  }
+
+  high.minus(@corner()).plus(Point(1, 1, 1, 1))
+}
+
+// Returns the block, slid as little as it takes to be inside a box of this size. Along an axis
+// where it's too long, it starts at the near wall and sticks out of the far one.
+pub fn Block.nudged_into(self, size: Point) -> Block {
+  claim is_congruent(self, result)
+
+  corner = @corner()
+  room = size.minus(@extent())
+  wanted = Point.from_axes(axis => max(0, min(corner.along(axis), room.along(axis))))
+  @moved(wanted.minus(corner))
+}
+
+pub fn Block.is_inside(self, size: Point) -> Bool { @cells.all(cell => cell.is_inside(size)) }
+
+pub fn Block.overlaps(self, other: Block) -> Bool { @cells.any(cell => other.cells.has(cell)) }
+
+// The cells measured from the corner, in order. Blocks that differ only by slides have one shape.
+pub fn Block.shape(self) -> List<Point> {
+  corner = @corner()
+  @cells.map(cell => cell.minus(corner)).sorted_by(cell => cell.rank())
+}
+
+fn Block.after_turns(self, turns: [Turn]) -> Block {
+  var block = self
+  for turn in turns { block = block.turned(turn) }
+  block
+}
+
+// One shortest list of the player's turns for each orientation, with the shortest lists first.
+const turn_lists: List<List<Turn>> = find_turn_lists()
+
+fn find_turn_lists() -> List<List<Turn>> {
+  // This point's coordinates all differ, so each orientation takes it somewhere else.
+  probe = Point(1, 2, 3, 4)
+  var reached: List<Point> = [probe], lists: List<List<Turn>> = [[]], next = 0
+  while next < reached.size {
+    for turn in space.all_turns {
+      turned = reached[next].turned(turn)
+      if reached.has(turned) { continue }
+      reached.push(turned)
+      lists.push(lists[next] + [turn])
+    }
+
+    next += 1
+  }
+
+  lists
+}
+
+// Every shape that the player can turn this block into, once each.
+pub fn Block.shapes(self) -> List<List<Point>> {
+  Set.of(turn_lists.map(turns => @after_turns(turns).shape())).keys()
+}
+
+// The fewest turns that give this block that shape, or none if no turns do.
+pub fn Block.turns_to(self, shape: [Point]) -> List<Turn>? {
+  turn_lists.first_where(turns => @after_turns(turns).shape() == shape)
+}

@@ -106,6 +106,10 @@ pub fn Block.is_inside(self, size: Point) -> Bool { @cells.all(cell => cell.is_i
 
 pub fn Block.overlaps(self, other: Block) -> Bool { @cells.any(cell => other.cells.has(cell)) }
 
+pub fn Block.has_cells_of(self, other: Block) -> Bool {
+  @cells.size == other.cells.size and @cells.all(cell => other.cells.has(cell))
+}
+
 // The cells measured from the corner, in order. Blocks that differ only by slides have one shape.
 pub fn Block.shape(self) -> List<Point> {
   corner = @corner()

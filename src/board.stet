@@ -1,0 +1,149 @@
+// The box and its blocks, with the moves that the player has. A block is known by its index.
+import ./block { Block, is_congruent }
+import ./space { Axis, Point, Turn }
+
+pub type Board {
+  pub readonly size: Point,
+  // The blocks as the puzzle gave them.
+  pub readonly dealt: List<Block>,
+  // Where each block is now. One that isn't placed hovers, and takes up no room.
+  pub readonly blocks: List<Block>,
+  // The blocks that have been set down, oldest first.
+  pub readonly placed: List<Size>,
+}
+  // No block is ever lost, bent or mirrored.
+  claim @blocks.size == @dealt.size and every i, block in @blocks { is_congruent(@dealt[i], block) }
+  // What's been set down is inside the box.
+  claim every index in @placed {
+    index < @blocks.size and every cell in @blocks[index].cells { cell.is_inside(@size) }
+  }
+  // No cell holds two blocks.
+  claim every a in @placed {
+    every b in @placed {
+      a == b or every cell in @blocks[a].cells { not @blocks[b].cells.has(cell) }
+    }
+  }
+
+pub type Refusal = sticks_out | overlaps
+
+// Whatever was set down on `before` is still set down on `after`, in the same cells of the same
+// box.
+pub spec fn keeps_placed(before: Board, after: Board) -> Bool {
+  after.size == before.size and after.dealt == before.dealt and every index in before.placed {
+    after.placed.has(index) and after.blocks[index] == before.blocks[index]
+  }
+}
+
+pub fn Board.new(size: Point, blocks: [Block]) -> Board {
+  Board { size, dealt: blocks, blocks, placed: [] }
+}
+
+pub fn Board.is_placed(self, index: Size) -> Bool { @placed.has(index) }
+
+// The blocks that aren't set down.
+pub fn Board.loose(self) -> List<Size> {
+  var loose = List<Size>()
+  for index in 0..@blocks.size {
+    if not @is_placed(index) { loose.push(index) }
+  }
+
+  loose
+}
+
+// The placed block that fills this cell.
+pub fn Board.owner(self, cell: Point) -> Size? {
+  @placed.first_where(index => @blocks[index].cells.has(cell))
+}
+
+pub fn Board.is_full(self) -> Bool {
+  claim result == every cell: Point {
+    if cell.is_inside(@size) {
+      any index in @placed { @blocks[index].cells.has(cell) }
+    }
+  }
+
+  space.cells_in(@size).all(cell => @owner(cell) is not none)
+}
+
+// Slides a loose block by one cell, unless it's against the wall.
+pub fn Board.slide(edit self, index: Size, axis: Axis, is_backward: Bool) {
+  require index < @blocks.size
+  claim keeps_placed(old self, self) and @placed == old @placed
+
+  if @is_placed(index) { return }
+  step = axis.step(if is_backward { -1 } else { 1 })
+  @blocks[index] = @blocks[index].moved(step).nudged_into(@size)
+}
+
+// Turns a loose block. The walls never stop a turn, so every orientation is always within reach.
+pub fn Board.turn(edit self, index: Size, turn: Turn) {
+  require index < @blocks.size
+  claim keeps_placed(old self, self) and @placed == old @placed
+
+  if @is_placed(index) { return }
+  @blocks[index] = @blocks[index].turned(turn).nudged_into(@size)
+}
+
+// Why this block can't be set down where it is.
+pub fn Board.refusal(self, index: Size) -> Refusal? {
+  require index < @blocks.size
+
+  held = @blocks[index]
+  if not held.is_inside(@size) { return :sticks_out }
+  if @placed.any(other => other != index and held.overlaps(@blocks[other])) { return :overlaps }
+  none
+}
+
+pub fn Board.set_down(edit self, index: Size) {
+  require index < @blocks.size
+  claim keeps_placed(old self, self) and @blocks == old @blocks
+
+  // A block can always be set down on free cells.
+  claim succeeds == every cell in @blocks[index].cells {
+    cell.is_inside(@size)
+      and every other in old @placed { other == index or not @blocks[other].cells.has(cell) }
+  }
+
+  claim if succeeds { @placed.has(index) } else { @placed == old @placed }
+
+  if @refusal(index) is some(reason) { fail reason }
+  @placed.push_unique(index)
+}
+
+// Takes a block out. It hovers where it was.
+pub fn Board.lift(edit self, index: Size) {
+  claim @blocks == old @blocks
+  claim every other: Size {
+    @placed.has(other) == (other != index and (old @placed).has(other))
+  }
+
+  @placed.retain(other => other != index)
+}
+
+// Brings a loose block to the cells of `target` by the player's own turns and slides. Returns
+// whether the block is on those cells now.
+pub fn Board.steer(edit self, index: Size, target: Block) -> Bool {
+  require index < @blocks.size
+  claim keeps_placed(old self, self) and @placed == old @placed
+
+  shape = target.shape()
+  turns = @blocks[index].turns_to(shape) else return false
+  for turn in turns {
+    invariant keeps_placed(old self, self) and @placed == old @placed
+
+    @turn(index, turn)
+  }
+
+  gap = target.corner().minus(@blocks[index].corner())
+  for axis in Axis.all {
+    invariant keeps_placed(old self, self) and @placed == old @placed
+
+    for _ in 0..gap.along(axis).abs() {
+      invariant keeps_placed(old self, self) and @placed == old @placed
+
+      @slide(index, axis, gap.along(axis) < 0)
+    }
+  }
+
+  @blocks[index].has_cells_of(target)
+}

@@ -1,0 +1,57 @@
+import ./space { Turn }
+
+fn drawn(board: Board, selected: Size, size: (Int, Int)) -> Text {
+  var frame = Frame(size)
+  draw(edit frame, board, selected)
+  frame.text().lines().map(line => line.trim_end()).join("\n")
+}
+
+test "z runs across the grid and w down it, and an overlap is crossed out" {
+  var board = puzzles.all[1].deal()
+  board.set_down(0)
+  expect drawn(board, 1, (21, 9)) == """
+          z=1      z=2
+        ┌──────┐ ┌──────┐
+    w=1 │ A [×]│ │ A  · │
+        │[B][×]│ │ ·  · │
+        └──────┘ └──────┘
+        ┌──────┐ ┌──────┐
+    w=2 │ ·  · │ │ ·  · │
+        │ · [B]│ │ ·  · │
+        └──────┘ └──────┘
+    """
+}
+
+test "with more room the cells grow, and the outline joins up" {
+  expect drawn(puzzles.all[0].deal(), 0, (39, 7)) == """
+               z=1               z=2
+        ┌───────────────┐ ┌───────────────┐
+        │┏━A━━━━A━┓  ·  │ │  ·    ·    ·  │
+    w=1 │┃   ┏━━━━┛     │ │               │
+        │┃ A ┃  ·    ·  │ │  ·    ·    ·  │
+        │┗━━━┛          │ │               │
+        └───────────────┘ └───────────────┘
+    """
+}
+
+test "the part of a block that sticks out is drawn beyond the box" {
+  var board = puzzles.all[0].deal()
+  board.turn(0, Turn { plane: :yw })
+  expect drawn(board, 0, (27, 9)).trim_end() == """
+            z=1         z=2
+        ┌─────────┐ ┌─────────┐
+    w=1 │[A][A] · │ │ ·  ·  · │
+        │ ·  ·  · │ │ ·  ·  · │
+        └─────────┘ └─────────┘
+
+         [!]
+    """
+}
+
+test "a frame that's too small says so" {
+  expect drawn(puzzles.all[1].deal(), 0, (30, 8)).trim() == "Make the terminal larger."
+}
+
+test "every block has a color of its own" {
+  expect each(puzzles.all).scramble.size <= Set.of(block_colors).size
+}

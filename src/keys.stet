@@ -1,0 +1,53 @@
+// What each key does.
+import extra/term_ui as ui
+import ./app { App }
+import ./game { Game }
+import ./puzzles
+import ./space { Plane, Turn }
+
+// The backward keys are Shift and the same digit on a US keyboard.
+pub table turn_key(plane: Plane, is_backward: Bool) -> Char {
+  :xy | false => '1'
+  :xz | false => '2'
+  :xw | false => '3'
+  :yz | false => '4'
+  :yw | false => '5'
+  :zw | false => '6'
+  :xy | true  => '!'
+  :xz | true  => '@'
+  :xw | true  => '#'
+  :yz | true  => '$'
+  :yw | true  => '%'
+  :zw | true  => '^'
+}
+
+pub fn handle(edit app: App) {
+  play(edit app.game())
+  if ui.is_pressed(:char('n')) { app.open_next(is_backward: false) }
+  if ui.is_pressed(:char('p')) { app.open_next(is_backward: true) }
+  if ui.is_pressed(:char('q')) { ui.quit() }
+}
+
+fn play(edit game: Game) {
+  if ui.is_pressed(:left) { game.slide(:x, is_backward: true) }
+  if ui.is_pressed(:right) { game.slide(:x, is_backward: false) }
+  if ui.is_pressed(:up) { game.slide(:y, is_backward: true) }
+  if ui.is_pressed(:down) { game.slide(:y, is_backward: false) }
+  if ui.is_pressed(:char('a')) { game.slide(:z, is_backward: true) }
+  if ui.is_pressed(:char('d')) { game.slide(:z, is_backward: false) }
+  if ui.is_pressed(:char('w')) { game.slide(:w, is_backward: true) }
+  if ui.is_pressed(:char('s')) { game.slide(:w, is_backward: false) }
+  for turn in space.all_turns {
+    if ui.is_pressed(:char(turn_key(turn.plane, turn.is_backward))) { game.turn(turn) }
+  }
+
+  if ui.is_pressed(:tab) { game.pick_next(is_backward: false) }
+  if ui.is_pressed(:tab, mods: :shift) { game.pick_next(is_backward: true) }
+  for index in 0..game.board.blocks.size {
+    if ui.is_pressed(:char(puzzles.letter(index))) { game.pick(index) }
+  }
+
+  if ui.is_pressed(:char(' ')) { game.set_down_or_lift() }
+  if ui.is_pressed(:enter) { game.set_down_or_lift() }
+  if ui.is_pressed(:char('u')) { game.take_back() }
+}

@@ -2,7 +2,7 @@
 import ./game { Game }
 import ./puzzles { Puzzle }
 
-pub type App { games: List<Game>, pub readonly current: Size = 0 }
+pub type App { games: List<Game>, pub readonly current: Size = 0, pub shows_help: Bool = false }
 
 pub fn App.new() -> App {
   App { games: puzzles.all.map(puzzle => Game(puzzle.deal())) }

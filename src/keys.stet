@@ -25,6 +25,7 @@ pub fn handle(edit app: App) {
   play(edit app.game())
   if ui.is_pressed(:char('n')) { app.open_next(is_backward: false) }
   if ui.is_pressed(:char('p')) { app.open_next(is_backward: true) }
+  if ui.is_pressed(:char('?')) { app.shows_help = true }
   if ui.is_pressed(:char('q')) { ui.quit() }
 }
 

@@ -43,6 +43,11 @@ fn Layout.position(self, cell: Point) -> (Int, Int) {
   (column, @top + 1 + cell.w * @slice_rows() + 1 + cell.y * @cell_rows)
 }
 
+fn span_of(board: Board, held: Block) -> Point {
+  extent = held.extent()
+  Point.from_axes(axis => max(board.size.along(axis), extent.along(axis)))
+}
+
 fn largest_layout(span: Point, columns: Int, rows: Int) -> Layout? {
   for cell_rows in reverse 1..=max_cell_rows {
     layout = Layout { span, cell_rows }
@@ -58,8 +63,7 @@ fn largest_layout(span: Point, columns: Int, rows: Int) -> Layout? {
 // Draws the placed blocks as solids, and the selected one as an outline.
 pub fn draw(edit frame: Frame, board: Board, selected: Size) {
   held = board.blocks[selected]
-  extent = held.extent()
-  span = Point.from_axes(axis => max(board.size.along(axis), extent.along(axis)))
+  span = span_of(board, held)
   layout = largest_layout(span, frame.columns, frame.rows) else {
     frame.put(0, frame.rows / 2, "Make the terminal larger.", Style { bold: true })
     return

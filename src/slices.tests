@@ -55,3 +55,10 @@ test "a frame that's too small says so" {
 test "every block has a color of its own" {
   expect each(puzzles.all).scramble.size <= Set.of(block_colors).size
 }
+
+test "every block fits in the room that 80 by 24 leaves, however it's turned" {
+  board = each(puzzles.all).deal()
+  for shape in board.blocks.flat_map(block => block.shapes()) {
+    expect largest_layout(span_of(board, Block(shape)), 55, 19) is not none
+  }
+}

@@ -3,10 +3,14 @@ import extra/term_ui as ui
 import extra/tui { Run, Style }
 import ./app { App }
 import ./game { Game }
+import ./help
 import ./keys
 import ./puzzles { letter }
 import ./slices
 import ./space { Axis }
+
+// With any fewer, the largest box needs the legend's room.
+const columns_with_legend = 72
 
 const muted = Style { dim: true }
 const good = Style { color: :green, bold: true }
@@ -18,7 +22,7 @@ pub fn show(edit app: App) {
   game = app.game()
   ui.column(padding: (1, 0), () => {
     heading(app)
-    ui.canvas((edit frame) => slices.draw(edit frame, game.board, game.selected))
+    box_and_legend(game)
     tray(game)
     ui.styled_text([status(app)], wraps: false)
 
@@ -27,6 +31,21 @@ pub fn show(edit app: App) {
       if not game.board.is_full() { ui.text(app.puzzle().advice) }
     })
   })
+
+  if app.shows_help { help.dialog(edit app.shows_help) }
+}
+
+fn box_and_legend(game: Game) {
+  ui.with_size((columns, _) => ui.row(height: :fill, gap: 1, () => {
+    ui.canvas((edit frame) => slices.draw(edit frame, game.board, game.selected))
+    if columns >= columns_with_legend {
+      ui.column(width: :fixed(help.legend_columns), () => {
+        ui.spacer()
+        help.legend()
+        ui.spacer()
+      })
+    }
+  }))
 }
 
 fn heading(app: App) {
@@ -35,6 +54,7 @@ fn heading(app: App) {
     ui.label("{app.current + 1}. {app.puzzle().title}", style: Style { bold: true })
     ui.label("{size.x}×{size.y}×{size.z}×{size.w}", style: muted)
     ui.spacer()
+    ui.label("? help", style: muted)
     var dots = List<Run>()
     for index, is_solved in app.progress() {
       style = if is_solved { good } else { Style { dim: index != app.current } }

@@ -74,3 +74,18 @@ test "a puzzle is as it was left" {
   expect screen_after("{first_solution}n").contains("2. The Fourth Way")
   expect screen_after("{first_solution}np").contains("The box is full!")
 }
+
+test "the keys are listed beside the box, unless the box needs the room" {
+  expect screen_after("").contains("3 xw")
+  var player = Player((60, 24))
+  screen = player.press("p")
+  expect screen.contains("w=3") and not screen.contains("3 xw")
+  expect player.press("?").contains("3 xw")
+}
+
+test "the help page keeps keys from the game until it's closed" {
+  var player = Player()
+  expect player.press("?dn").contains("Fill the box with the blocks.")
+  expect player.press(each("?", " ", "\r")).contains("A fits here.")
+  expect player.app == App.new()
+}

@@ -1,0 +1,126 @@
+// Chooses options so that each item is in exactly one of them, by Knuth's Algorithm X. The search
+// keeps its own stack, so it can stop after any step and carry on later.
+import ./item_set { Item, ItemSet }
+
+pub type Outcome = found(List<ItemSet>) | impossible | unfinished
+
+// A part of the search that hasn't been tried: what's been chosen, and what's still to cover.
+// `candidates` is shared with the branch's siblings, so it also has options that no longer fit.
+type Branch { chosen: List<ItemSet>, open: ItemSet, candidates: Frozen<List<ItemSet>> }
+
+pub type Search {
+  pub readonly items: ItemSet,
+  pub readonly options: Frozen<List<ItemSet>>,
+  pending: List<Branch>,
+}
+  // No cover is ever ruled out.
+  claim every cover: List<ItemSet> {
+    if is_cover(cover, @items, @options.value) {
+      any branch in @pending { leads_to(branch, cover) }
+    }
+  }
+
+// `cover` is some of the options, which share no item, and between them have just `items`.
+pub spec fn is_cover(cover: [ItemSet], items: ItemSet, options: [ItemSet]) -> Bool {
+  every option in cover { options.has(option) } and is_disjoint(cover) and every item: Item {
+    items.has(item) == any option in cover { option.has(item) }
+  }
+}
+
+pub spec fn is_disjoint(cover: [ItemSet]) -> Bool {
+  opaque
+  every a in cover {
+    every b in cover {
+      a == b or every item: Item { not (a.has(item) and b.has(item)) }
+    }
+  }
+}
+
+// The rest of this cover can still be chosen from the branch.
+spec fn leads_to(branch: Branch, cover: [ItemSet]) -> Bool {
+  opaque
+  every item: Item {
+    if branch.open.has(item) {
+      any option in cover {
+        option.has(item) and option.is_within(branch.open) and branch.candidates.value.has(option)
+      }
+    }
+  }
+}
+
+pub fn Search.new(items: ItemSet, take options: List<ItemSet>) -> Search {
+  claim result.items == items and result.options.value == options
+
+  shared = Frozen.of(options)
+  Search {
+    items,
+    options: shared,
+    pending: [Branch { chosen: [], open: items, candidates: shared }],
+  }
+}
+
+// Searches until it has an answer, or has looked at about `effort` options.
+pub fn Search.advance(edit self, effort: Size) -> Outcome {
+  claim @items == old @items and @options == old @options
+
+  // It gives up on the problem only if there's no cover at all.
+  claim if result is :impossible {
+    every cover: List<ItemSet> { not is_cover(cover, @items, @options.value) }
+  }
+
+  var spent = 0
+  while @pending.last() is some(branch) {
+    invariant @items == old @items and @options == old @options
+
+    if branch.open.first() is none { return :found(branch.chosen) }
+    if spent >= effort { return :unfinished }
+    spent += 1 + branch.candidates.value.size
+    @split_last()
+  }
+
+  :impossible
+}
+
+fn Search.split_last(edit self) {
+  require @pending.size > 0
+  claim @items == old @items and @options == old @options
+
+  last = @pending.size - 1
+  next = children(@pending[last])
+  spec before = @pending
+  spec added = next
+  @pending.truncate(last)
+  @pending.append(next)
+  prove every at in 0..last { @pending[at] == before[at] }
+  prove every at, child in added { @pending[last + at] == child }
+}
+
+// Splits a branch by the ways to cover one item. The item with the fewest ways makes the fewest
+// branches, and none at all if it's been cut off.
+fn children(branch: Branch) -> List<Branch> {
+  claim every cover: List<ItemSet> {
+    if is_disjoint(cover) and leads_to(branch, cover) {
+      any child in result { leads_to(child, cover) }
+    }
+  }
+
+  fitting = branch.candidates.value.filter(option => option.is_within(branch.open))
+  item = scarcest_item(branch.open, fitting)
+  candidates = Frozen.of(fitting.filter(option => not option.has(item)))
+  fitting.filter(option => option.has(item)).map(option => {
+    Branch { chosen: branch.chosen + [option], open: branch.open.without(option), candidates }
+  })
+}
+
+fn scarcest_item(open: ItemSet, options: [ItemSet]) -> Item {
+  claim open.has(result)
+
+  var counts = [0; item_set.capacity]
+  for option in options { option.for_each(item => counts[item] += 1) }
+  var best = open.first() else panic("a branch with nothing open is a cover, and isn't split")
+  for item in 0..item_set.capacity {
+    if open.has(item) and counts[item] < counts[best] { best = item }
+  }
+
+  best
+}

@@ -1,0 +1,61 @@
+// The list of keys beside the box, and the page that explains the game.
+import extra/term_ui as ui
+import extra/tui { Run, Style }
+import ./keys { turn_key }
+import ./space { Plane }
+
+pub const legend_columns = 22
+
+const explanation = "Fill the box with the blocks. The box has four dimensions, so it's drawn as "
+  + "flat slices: x and y run within a slice, z runs across the grid and w runs down it. Cells in "
+  + "the same spot of two neighboring slices touch.\n\n"
+  + "The block in your hand is an outline. × marks a cell that's taken, and ! one that's outside "
+  + "the box.\n\n"
+  + "A turn in xz swaps the block's reach along x with its reach along z, and likewise for the "
+  + "other planes. Shift turns it back, and so do three more presses."
+
+fn entry(keys: Str, meaning: Str) -> List<Run> {
+  [
+    Run { text: keys, style: Style { bold: true } },
+    Run { text: " {meaning}", style: Style { dim: true } },
+  ]
+}
+
+fn line(keys: Str, meaning: Str) {
+  ui.styled_text(entry(keys.pad_end(5), meaning), wraps: false)
+}
+
+fn turn_entry(plane: Plane) -> List<Run> { entry("{turn_key(plane, false)}", "{plane.name}   ") }
+
+pub fn legend() {
+  line("Tab", "pick a block")
+  line("A B…", "pick by letter")
+  line("← →", "slide along x")
+  line("↑ ↓", "slide along y")
+  line("a d", "slide along z")
+  line("w s", "slide along w")
+  line("1…6", "turn, Shift back")
+  for planes in Plane.all.chunks(3) {
+    ui.styled_text([Run { text: " " }] + planes.flat_map(plane => turn_entry(plane)), wraps: false)
+  }
+
+  line("Space", "set down or lift")
+  line("u", "take one back")
+  line("n p", "other puzzles")
+  line("?", "help")
+  line("q", "quit")
+}
+
+pub fn dialog(edit is_open: Bool) {
+  ui.dialog("help", "Packing in Four Dimensions", width: :fill, height: :fill, gap: 1, () => {
+    ui.row(gap: 2, padding: (1, 0), () => {
+      ui.text(explanation, width: :fill)
+      ui.column(width: :fixed(legend_columns), legend)
+    })
+
+    if ui.button("close", "Back to the box") { is_open = false }
+    if ui.is_pressed(:escape) { is_open = false }
+    if ui.is_pressed(:char('?')) { is_open = false }
+    if ui.is_pressed(:char('q')) { ui.quit() }
+  })
+}

@@ -1,0 +1,146 @@
+import arrays
+import ./puzzles
+
+// A plain model of the rules, which shares no code with the search. It makes rotations from their
+// definition, as the signed orders of the axes that have determinant 1, and not from quarter turns.
+type Cell = [Int; 4]
+
+fn model_rotations() -> List<(Cell, Cell)> {
+  var found = List<(Cell, Cell)>()
+  for code in 0..256 {
+    order = [code % 4, code / 4 % 4, code / 16 % 4, code / 64]
+    if Set.of(order).size < 4 { continue }
+    var swaps = 0
+    for i in 0..4 { swaps += order[..i].count(earlier => earlier > order[i]) }
+    for flips in 0..16 {
+      signs = arrays.map([1, 2, 4, 8], bit => if (flips & bit) == 0 { 1 } else { -1 })
+      if (swaps + flips.count_ones()) % 2 == 0 { found.push((order, signs)) }
+    }
+  }
+
+  found
+}
+
+const rotations = model_rotations()
+
+fn coordinates(point: Point) -> Cell { [point.x, point.y, point.z, point.w] }
+
+// Every way to lay the block on these cells, as the sorted positions of the cells that it takes.
+fn model_placements(block: Block, free: [Cell]) -> List<List<Int>> {
+  var placements = Set<List<Int>>()
+  for (order, signs) in rotations {
+    turned =
+      block.cells.map(cell => arrays.map([0, 1, 2, 3], i => signs[i] * coordinates(cell)[order[i]]))
+    for anchor in free {
+      taken = turned.filter_map(cell => {
+        free.find(arrays.map([0, 1, 2, 3], i => cell[i] - turned[0][i] + anchor[i]))
+      })
+
+      if taken.size == turned.size { placements.add(taken.sorted()) }
+    }
+  }
+
+  placements.keys()
+}
+
+fn model_fits(choices: [List<List<Int>>], taken: [Int]) -> Bool {
+  first = choices.first() else return true
+  first.any(
+    cells => not cells.any(cell => taken.has(cell)) and model_fits(choices[1..], taken + cells)
+  )
+}
+
+fn free_cells(board: Board) -> List<Cell> {
+  taken = board.placed.flat_map(index => board.blocks[index].cells)
+  space.cells_in(board.size).filter(cell => not taken.has(cell)).map(coordinates)
+}
+
+fn model_can_finish(board: Board) -> Bool {
+  free = free_cells(board)
+  model_fits(board.loose().map(index => model_placements(board.blocks[index], free)), [])
+}
+
+fn solved(board: Board) -> Plan? {
+  var search = search_from(board)
+  match search.advance(Size.largest()) {
+    :found(cover) => plan_from(board, cover)
+    :impossible => none
+    :unfinished => panic("the search had no limit")
+  }
+}
+
+// A puzzle with all but its last `loose_count` blocks set down as in its picture.
+fn nearly_solved(puzzle: puzzles.Puzzle, loose_count: Size) -> Board {
+  var board = puzzle.deal()
+  for index, target in puzzle.solution() {
+    if index + loose_count >= board.blocks.size { break }
+    expect board.steer(index, target)
+    board.set_down(index)
+  }
+
+  board
+}
+
+test "the search is offered just the placements that the model has" {
+  set_time_limit(120s)
+  board = each(puzzles.all).deal()
+  cells = space.cells_in(board.size)
+  for index, block in board.blocks {
+    offered = options_for(board, index).map(option => {
+      var items = List<Int>()
+      option.for_each(item => items.push(item))
+      expect items.pop() == cells.size + index
+      items
+    })
+
+    expected = model_placements(block, cells.map(coordinates))
+    expect offered.size == expected.size and Set.of(offered) == Set.of(expected)
+  }
+}
+
+test "a position on the way to a puzzle's picture can be finished" {
+  board = nearly_solved(each(puzzles.all), 5)
+  expect solved(board) is some(plan) and leads_to_full_box(board, plan)
+}
+
+test "after any placements, the search and the model agree" (number: u8, choices: [u16; 3]) {
+  set_time_limit(120s)
+  var board = nearly_solved(puzzles.all[number % puzzles.all.size], 4)
+  for choice in choices {
+    index = board.loose()[choice % board.loose().size]
+    free = free_cells(board)
+    placements = model_placements(board.blocks[index], free)
+    if placements.is_empty() { break }
+    cells = placements[choice / 4 % placements.size].map(at => free[at])
+    expect board.steer(index, Block(cells.map(cell => Point(cell[0], cell[1], cell[2], cell[3]))))
+    board.set_down(index)
+
+    found = solved(board)
+    expect (found is not none) == model_can_finish(board)
+    if found is some(plan) { expect leads_to_full_box(board, plan) }
+    if board.is_full() { break }
+  }
+}
+
+test "a gap that only a block's mirror image would fill is a dead end" {
+  puzzle = puzzles.all.first_where(found => found.title == "Left and Right") else panic("it's gone")
+  picture = puzzle.solution()
+  size = puzzle.deal().size
+  var board = Board(size, [picture[3]] + picture[1..])
+  for index in 1..picture.size { board.set_down(index) }
+  expect solved(board) is none
+  expect not leads_to_full_box(board, picture)
+}
+
+test "a plan is refused if it overlaps, leaves a block out or moves a placed one" {
+  puzzle = puzzles.all[0]
+  picture = puzzle.solution()
+  var board = puzzle.deal()
+  expect leads_to_full_box(board, picture)
+  expect not leads_to_full_box(board, board.blocks)
+  expect not leads_to_full_box(board, picture[..2])
+  expect not leads_to_full_box(Board(board.size, picture[..2]), picture[..2])
+  board.slide(0, :z, false)
+  board.set_down(0)
+  expect not leads_to_full_box(board, picture)
+}

@@ -105,18 +105,72 @@ fn children(branch: Branch) -> List<Branch> {
   }
 
   fitting = branch.candidates.value.filter(option => option.is_within(branch.open))
-  item = scarcest_item(branch.open, fitting)
+  counts = count_options(fitting)
+  item = scarcest_item(branch.open, counts)
   candidates = Frozen.of(fitting.filter(option => not option.has(item)))
-  fitting.filter(option => option.has(item)).map(option => {
+
+  // The last child is tried first. Choosing the option with the fewest rivals leaves the most ways
+  // to go on, which finds a cover far sooner in a roomy box.
+  ways = fitting.filter(option => option.has(item)).sorted_by(option => -rivals(option, counts))
+  split = ways.map(option => {
     Branch { chosen: branch.chosen + [option], open: branch.open.without(option), candidates }
   })
+
+  // A cover has some option for the item, and carries on in that option's child.
+  prove every cover: List<ItemSet> {
+    if is_disjoint(cover) and leads_to(branch, cover) {
+      any child in split { leads_to(child, cover) }
+    }
+  } by {
+    prove any option in cover { option.has(item) and ways.has(option) } by {
+      unfold leads_to(branch, cover) 1
+    }
+
+    prove every at, option in ways {
+      if cover.has(option) { leads_to(split[at], cover) }
+    } by {
+      cover_carries_on(branch, split[at], option, item, cover)
+    }
+  }
+
+  split
 }
 
-fn scarcest_item(open: ItemSet, options: [ItemSet]) -> Item {
-  claim open.has(result)
+proof fn cover_carries_on(
+  branch: Branch,
+  child: Branch,
+  chosen: ItemSet,
+  item: Item,
+  cover: [ItemSet],
+) {
+  require is_disjoint(cover), leads_to(branch, cover), cover.has(chosen), chosen.has(item)
+  require child.open == branch.open.without(chosen)
+  require every option in branch.candidates.value {
+    if option.is_within(branch.open) and not option.has(item) { child.candidates.value.has(option) }
+  }
 
+  claim leads_to(child, cover)
+}
+
+// How many options have each item.
+type Counts = [Int; item_set.capacity]
+
+fn count_options(options: [ItemSet]) -> Counts {
   var counts = [0; item_set.capacity]
   for option in options { option.for_each(item => counts[item] += 1) }
+  counts
+}
+
+// Roughly how many options this one rules out.
+fn rivals(option: ItemSet, counts: Counts) -> Int {
+  var total = 0
+  option.for_each(item => total += counts[item])
+  total
+}
+
+fn scarcest_item(open: ItemSet, counts: Counts) -> Item {
+  claim open.has(result)
+
   var best = open.first() else panic("a branch with nothing open is a cover, and isn't split")
   for item in 0..item_set.capacity {
     if open.has(item) and counts[item] < counts[best] { best = item }

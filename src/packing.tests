@@ -144,3 +144,10 @@ test "a plan is refused if it overlaps, leaves a block out or moves a placed one
   board.set_down(0)
   expect not leads_to_full_box(board, picture)
 }
+
+test "every empty box is solved within a million options" {
+  board = each(puzzles.all).deal()
+  var search = search_from(board)
+  expect search.advance(1_000_000) is :found(cover)
+    and leads_to_full_box(board, plan_from(board, cover))
+}

@@ -42,9 +42,19 @@ fn options_for(board: Board, index: Size) -> List<ItemSet> {
   options
 }
 
+fn all_options(board: Board) -> List<ItemSet> {
+  board.loose().flat_map(index => options_for(board, index))
+}
+
 // Starts a search for the ways to fill the box around the blocks that are placed.
 pub fn search_from(board: Board) -> Search {
-  Search(open_items(board), board.loose().flat_map(index => options_for(board, index)))
+  claim is_search_from(result, board)
+
+  Search(open_items(board), all_options(board))
+}
+
+pub spec fn is_search_from(search: Search, board: Board) -> Bool {
+  search.items == open_items(board) and search.options.value == all_options(board)
 }
 
 // Reads a cover that `search_from(board)` has found.

@@ -1,0 +1,59 @@
+// One request for a hint: its search, its time limit and what it has found out.
+import ./board { Board }
+import ./exact_cover { Search, is_cover }
+import ./item_set { ItemSet }
+import ./packing { Plan }
+
+pub const time_limit = 5s
+
+pub type Verdict = searching(until: Duration) | out_of_time | dead_end | plan(Plan)
+
+pub type Hint {
+  // The position that the hint is about.
+  pub readonly board: Board,
+  pub readonly verdict: Verdict,
+  search: Search,
+}
+  claim packing.is_search_from(@search, @board)
+  // A plan can be followed to a full box that keeps what's placed.
+  claim if @verdict is :plan(plan) { packing.leads_to_full_box(@board, plan) }
+  // A position is called hopeless only if it has no cover, however little time the search had.
+  claim if @verdict is :dead_end {
+    every cover: List<ItemSet> { not is_cover(cover, @search.items, @search.options.value) }
+  }
+
+// `earlier` is the last plan that was found. It's kept if it still works, so that a player who
+// follows hints is led to one box, and never meets a search that runs out of time.
+pub fn Hint.new(board: Board, earlier: Plan?, now: Duration) -> Hint {
+  claim result.board == board
+
+  verdict: Verdict = match earlier {
+    some(plan) if packing.leads_to_full_box(board, plan) => :plan(plan)
+    else => :searching(now + time_limit)
+  }
+
+  Hint { board, verdict, search: packing.search_from(board) }
+}
+
+// Takes the search a little further, if it's running.
+pub fn Hint.think(edit self, effort: Size, now: Duration) {
+  claim @board == old @board
+
+  :searching(deadline) = @verdict else return
+  match @search.advance(effort) {
+    :found(cover) => {
+      plan = packing.plan_from(@board, cover)
+      if not packing.leads_to_full_box(@board, plan) { panic("the search's plan doesn't work") }
+      @verdict = :plan(plan)
+    }
+    :impossible => @verdict = :dead_end
+    :unfinished => if now >= deadline { @verdict = :out_of_time }
+  }
+}
+
+// Lets a search that ran out of time carry on from where it stopped.
+pub fn Hint.allow_more_time(edit self, now: Duration) {
+  claim @board == old @board
+
+  if @verdict is :out_of_time { @verdict = :searching(now + time_limit) }
+}

@@ -1,9 +1,30 @@
 // One puzzle as it's being played. This module knows nothing about keys or the screen.
-import ./board { Board }
+import ./block { Block }
+import ./board { Board, keeps_placed }
+import ./hint { Hint }
+import ./packing { Plan }
 import ./space { Axis, Turn }
 
-pub type Game { pub readonly board: Board, pub readonly selected: Size = 0 }
+pub type Game {
+  pub readonly board: Board,
+  pub readonly selected: Size = 0,
+  pub readonly hint: Hint? = none,
+  // The block that the hint is for. The rest of its plan stays hidden.
+  hinted: Size = 0,
+  latest_plan: Plan? = none,
+}
   claim @selected < @board.blocks.size
+  // A hint is always about the blocks that are set down now.
+  claim if @hint is some(asked) {
+    keeps_placed(asked.board, @board) and asked.board.placed == @board.placed
+  }
+  // It's for a block that's still loose.
+  claim if @hint is not none {
+    @hinted < @board.blocks.size and not @board.is_placed(@hinted)
+  }
+
+// Where one block should go.
+pub data Suggestion { index: Size, target: Block }
 
 pub fn Game.new(board: Board) -> Game {
   require board.blocks.size > 0
@@ -33,8 +54,16 @@ pub fn Game.set_down_or_lift(edit self) {
 
   // The screen already says why a block doesn't fit, so a refusal needs no message.
   @board.set_down(@selected) catch _ { return }
+  @hint = none
+  @pick_loose()
+}
+
+// Picks the first loose block from the selected one on, going round.
+fn Game.pick_loose(edit self) {
+  claim @board == old @board
+
   loose = @board.loose()
-  if (loose.first_where(index => index > @selected) else loose.first()) is some(next) {
+  if (loose.first_where(index => index >= @selected) else loose.first()) is some(next) {
     @pick(next)
   }
 }
@@ -46,5 +75,44 @@ pub fn Game.take_back(edit self) {
 
 fn Game.lift(edit self, index: Size) {
   @board.lift(index)
+  @hint = none
   @pick(index)
+}
+
+// Asks where the selected block goes, or the next loose one if that's set down.
+pub fn Game.ask_for_hint(edit self, now: Duration) {
+  claim @board == old @board
+
+  @pick_loose()
+  if @board.is_placed(@selected) { return }
+  @hinted = @selected
+  if edit @hint is some(asked) {
+    asked.allow_more_time(now)
+  } else {
+    @hint = Hint(@board, @latest_plan, now)
+  }
+}
+
+pub fn Game.is_thinking(self) -> Bool { @hint?.verdict is some(:searching(_)) }
+
+pub fn Game.think(edit self, effort: Size, now: Duration) {
+  claim @board == old @board
+
+  edit asked = @hint else return
+  asked.think(effort, now)
+  if asked.verdict is :plan(plan) { @latest_plan = plan }
+}
+
+pub fn Game.suggestion(self) -> Suggestion? {
+  some(:plan(plan)) = @hint?.verdict else return none
+  Suggestion { index: @hinted, target: plan[@hinted] }
+}
+
+// Turns and slides the hinted block to its place, and leaves the player to set it down.
+pub fn Game.follow_hint(edit self) {
+  claim keeps_placed(old @board, @board) and @board.placed == old @board.placed
+
+  suggested = @suggestion() else return
+  @selected = suggested.index
+  if not @board.steer(suggested.index, suggested.target) { panic("the hint is out of reach") }
 }

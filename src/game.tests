@@ -1,3 +1,4 @@
+import ./packing
 import ./puzzles
 
 fn first_game() -> Game { Game(puzzles.all[0].deal()) }
@@ -32,4 +33,86 @@ test "blocks are taken back newest first, and any of them can be lifted" {
   game.set_down_or_lift()
   game.take_back()
   expect game.board.placed.is_empty() and game.selected == 0
+}
+
+fn Game.wait_for_hint(edit self) {
+  @ask_for_hint(0s)
+  while @is_thinking() { @think(100_000, 0s) }
+}
+
+test "following hints fills every box, in either order of the blocks" {
+  set_time_limit(120s)
+  var game = Game(each(puzzles.all).deal())
+  is_backward = each(false, true)
+  for placed_count in 1..=game.board.blocks.size {
+    if is_backward { game.pick(game.board.blocks.size - placed_count) }
+    game.wait_for_hint()
+    game.follow_hint()
+    game.set_down_or_lift()
+    expect game.board.placed.size == placed_count
+
+    // After the first search, its plan answers at once.
+    game.ask_for_hint(0s)
+    expect not game.is_thinking()
+  }
+
+  expect game.board.is_full() and game.hint is none
+}
+
+test "a hint lasts while blocks hover, and goes when one is set down or lifted" {
+  var game = first_game()
+  game.wait_for_hint()
+  suggested = game.suggestion()
+  game.pick(2)
+  game.slide(:z, false)
+  expect suggested is not none and game.suggestion() == suggested
+  game.set_down_or_lift()
+  expect game.hint is none
+  game.wait_for_hint()
+  game.take_back()
+  expect game.hint is none
+}
+
+test "a hint is for a loose block, even if a placed one is selected" {
+  var game = first_game()
+  game.set_down_or_lift()
+  game.pick(0)
+  game.wait_for_hint()
+  expect game.selected == 1 and game.suggestion()?.index == 1
+}
+
+type Step = slide(Axis, Bool) | turn(Turn) | pick_next | space | take_back | ask | think | follow
+type Steps = List<Step> where it.size <= 60
+
+test "after any play, what a hint says is true of the box as it is" (number: u8, steps: Steps) {
+  var game = Game(puzzles.all[number % 8].deal())
+  for step in steps {
+    match step {
+      :slide(axis, is_backward) => game.slide(axis, is_backward)
+      :turn(turn) => game.turn(turn)
+      :pick_next => game.pick_next(false)
+      :space => game.set_down_or_lift()
+      :take_back => game.take_back()
+      :ask => game.ask_for_hint(0s)
+      :think => game.think(1000, 0s)
+      :follow => game.follow_hint()
+    }
+  }
+
+  // Whatever was left running or showing has to agree with a new search.
+  game.wait_for_hint()
+  if game.board.is_full() { return }
+  var search = packing.search_from(game.board)
+  expect (game.suggestion() is none) == (search.advance(Size.largest()) is :impossible)
+  if game.suggestion() is none { return }
+
+  before = game.board
+  for _ in before.loose() {
+    game.wait_for_hint()
+    game.follow_hint()
+    game.set_down_or_lift()
+  }
+
+  expect game.board.is_full()
+  expect before.placed.all(index => game.board.blocks[index] == before.blocks[index])
 }

@@ -12,7 +12,8 @@ const explanation = "Fill the box with the blocks. The box has four dimensions, 
   + "The block in your hand is an outline. × marks a cell that's taken, and ! one that's outside "
   + "the box.\n\n"
   + "A turn in xz swaps the block's reach along x with its reach along z, and likewise for the "
-  + "other planes. Shift turns it back, and so do three more presses."
+  + "other planes. Shift turns it back, and so do three more presses.\n\n"
+  + "A hint marks a place for one block with ◆, or says that something has to come out."
 
 fn entry(keys: Str, meaning: Str) -> List<Run> {
   [
@@ -41,6 +42,7 @@ pub fn legend() {
 
   line("Space", "set down or lift")
   line("u", "take one back")
+  line("h f", "hint, follow it")
   line("n p", "other puzzles")
   line("?", "help")
   line("q", "quit")

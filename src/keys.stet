@@ -51,4 +51,6 @@ fn play(edit game: Game) {
   if ui.is_pressed(:char(' ')) { game.set_down_or_lift() }
   if ui.is_pressed(:enter) { game.set_down_or_lift() }
   if ui.is_pressed(:char('u')) { game.take_back() }
+  if ui.is_pressed(:char('h')) { game.ask_for_hint(ui.elapsed()) }
+  if ui.is_pressed(:char('f')) { game.follow_hint() }
 }

@@ -2,6 +2,7 @@
 import extra/tui { Frame, Style }
 import ./block { Block }
 import ./board { Board }
+import ./game { Suggestion }
 import ./puzzles { letter }
 import ./space { Point }
 
@@ -60,8 +61,8 @@ fn largest_layout(span: Point, columns: Int, rows: Int) -> Layout? {
   none
 }
 
-// Draws the placed blocks as solids, and the selected one as an outline.
-pub fn draw(edit frame: Frame, board: Board, selected: Size) {
+// Draws the placed blocks as solids, the selected one as an outline, and a hint's cells shaded.
+pub fn draw(edit frame: Frame, board: Board, selected: Size, suggested: Suggestion?) {
   held = board.blocks[selected]
   span = span_of(board, held)
   layout = largest_layout(span, frame.columns, frame.rows) else {
@@ -71,7 +72,7 @@ pub fn draw(edit frame: Frame, board: Board, selected: Size) {
 
   draw_walls(edit frame, layout, board.size)
   for cell in space.cells_in(span) {
-    look = look_of(board, selected, cell) else continue
+    look = look_of(board, selected, suggested, cell) else continue
     draw_cell(edit frame, layout, cell, look, held)
   }
 }
@@ -101,10 +102,18 @@ fn draw_walls(edit frame: Frame, layout: Layout, size: Point) {
 // `mark` goes in the middle of the cell, and `fill` in the rest of it.
 type Look { mark: Char, style: Style, fill: Char = ' ' }
 
-fn look_of(board: Board, selected: Size, cell: Point) -> Look? {
+fn look_of(board: Board, selected: Size, suggested: Suggestion?, cell: Point) -> Look? {
   is_held = board.blocks[selected].cells.has(cell)
   if not cell.is_inside(board.size) {
     return if is_held { Look { mark: '!', style: Style { color: :red, bold: true } } } else { none }
+  }
+
+  if suggested is some(hinted) and hinted.target.cells.has(cell) {
+    return Look {
+      mark: '◆',
+      style: line_style(if is_held { selected } else { hinted.index }),
+      fill: '░',
+    }
   }
 
   match board.owner(cell) {

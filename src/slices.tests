@@ -1,8 +1,8 @@
 import ./space { Turn }
 
-fn drawn(board: Board, selected: Size, size: (Int, Int)) -> Text {
+fn drawn(board: Board, selected: Size, size: (Int, Int), suggested: Suggestion? = none) -> Text {
   var frame = Frame(size)
-  draw(edit frame, board, selected)
+  draw(edit frame, board, selected, suggested)
   frame.text().lines().map(line => line.trim_end()).join("\n")
 }
 
@@ -45,6 +45,18 @@ test "the part of a block that sticks out is drawn beyond the box" {
         └─────────┘ └─────────┘
 
          [!]
+    """
+}
+
+test "a hint's cells are shaded, and show through the outline" {
+  puzzle = puzzles.all[0]
+  suggested = Suggestion { index: 1, target: puzzle.solution()[1] }
+  expect drawn(puzzle.deal(), 1, (27, 5), suggested) == """
+            z=1         z=2
+        ┌─────────┐ ┌─────────┐
+    w=1 │ · [B]░◆░│ │ · [B]░◆░│
+        │[B][◆]░◆░│ │ ·  ·  · │
+        └─────────┘ └─────────┘
     """
 }
 

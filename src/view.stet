@@ -4,6 +4,7 @@ import extra/tui { Run, Style }
 import ./app { App }
 import ./game { Game }
 import ./help
+import ./hint_text
 import ./keys
 import ./puzzles { letter }
 import ./slices
@@ -12,6 +13,9 @@ import ./space { Axis }
 // With any fewer, the largest box needs the legend's room.
 const columns_with_legend = 72
 
+// The search runs between keys, this many options at a time, which takes about 10 ms.
+const effort_per_frame = 400_000
+
 const muted = Style { dim: true }
 const good = Style { color: :green, bold: true }
 const bad = Style { color: :red, bold: true }
@@ -19,6 +23,10 @@ const bad = Style { color: :red, bold: true }
 // This runs again after every key or timer, so it changes the state only inside a handler.
 pub fn show(edit app: App) {
   keys.handle(edit app)
+  if app.game().is_thinking() and ui.every("think", 1ms) {
+    app.game().think(effort_per_frame, ui.elapsed())
+  }
+
   game = app.game()
   ui.column(padding: (1, 0), () => {
     heading(app)
@@ -28,7 +36,11 @@ pub fn show(edit app: App) {
 
     // The height is fixed, so that the box doesn't jump when the words change.
     ui.column(height: :fixed(2), () => {
-      if not game.board.is_full() { ui.text(app.puzzle().advice) }
+      if hint_text.describe(game) is some(words) {
+        ui.styled_text([words])
+      } else if not game.board.is_full() {
+        ui.text(app.puzzle().advice)
+      }
     })
   })
 
@@ -37,7 +49,7 @@ pub fn show(edit app: App) {
 
 fn box_and_legend(game: Game) {
   ui.with_size((columns, _) => ui.row(height: :fill, gap: 1, () => {
-    ui.canvas((edit frame) => slices.draw(edit frame, game.board, game.selected))
+    ui.canvas((edit frame) => slices.draw(edit frame, game.board, game.selected, game.suggestion()))
     if columns >= columns_with_legend {
       ui.column(width: :fixed(help.legend_columns), () => {
         ui.spacer()

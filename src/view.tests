@@ -89,3 +89,103 @@ test "the help page keeps keys from the game until it's closed" {
   expect player.press(each("?", " ", "\r")).contains("A fits here.")
   expect player.app == App.new()
 }
+
+// Asks for a hint, and returns the screen once the search has stopped.
+fn Player.wait_for_hint(edit self, frame_time: Duration = 1ms) -> Text {
+  var screen = @press("h")
+  while screen.contains("Searching") {
+    @session.advance(frame_time)
+    screen = @press("")
+  }
+
+  screen
+}
+
+// The keys that the hint on the screen tells the player to type, if it starts with these words.
+fn keys_after(screen: Str, words: Str) -> Text? {
+  (_, rest) = screen.cut_text(words)
+  (listed, _) = (try rest).cut(',')
+  listed.replace(" ", "").replace("←", left).replace("→", right).replace("↑", up).replace("↓", down)
+}
+
+test "every puzzle is solved by typing just the turns and slides that the hints name" {
+  set_time_limit(120s)
+  var player = Player()
+  _ = player.press("n".repeat(each(0..puzzles.all.size)))
+  for _ in player.app.puzzle().scramble {
+    var screen = player.wait_for_hint()
+    if keys_after(screen, "Turn it with ") is some(typed) { screen = player.press(typed) }
+    if keys_after(screen, "Slide it with ") is some(typed) { screen = player.press(typed) }
+    expect screen.contains("It's there now") and screen.contains("fits here")
+    _ = player.press(" ")
+  }
+
+  expect player.press("").contains("The box is full!")
+}
+
+test "f picks the hinted block and moves it, and does nothing without a hint" {
+  var player = Player()
+  expect player.press("Cf") == screen_after("C")
+  _ = player.wait_for_hint()
+  expect player.press("A").contains("Pick it with C")
+  screen = player.press("f")
+  expect screen.contains("C fits here") and screen.contains("It's there now")
+  expect not player.press(" ").contains("◆")
+}
+
+test "a dead end is reported until a block comes out" {
+  var player = Player()
+  _ = player.press("4{right} ")
+  expect player.wait_for_hint().contains("something has to come")
+  expect not player.press("u").contains("something has to come")
+  expect player.wait_for_hint().contains("Hint: A goes")
+}
+
+test "filling the last box says that all are done" {
+  set_time_limit(120s)
+  var player = Player()
+  for _ in puzzles.all {
+    expect not player.press("n").contains("Well packed!")
+    for _ in player.app.puzzle().scramble {
+      _ = player.wait_for_hint()
+      _ = player.press("f ")
+    }
+  }
+
+  expect player.press("hf").contains("Well packed!")
+}
+
+// Three blocks in the largest box, from which the search takes well over its time limit.
+const hard_position = "pB4ds D N5d "
+
+test "a search that runs out of time admits it, and can be given more" {
+  var player = Player()
+  _ = player.press(hard_position)
+  for _ in 0..2 {
+    expect player.press("h").contains("Searching")
+    screen = player.wait_for_hint(frame_time: 2s)
+    expect screen.contains("The search ran out of time")
+    expect not screen.contains("come out") and not screen.contains("◆")
+  }
+}
+
+test "keys work during a search, and changing the box ends it" {
+  var player = Player()
+  expect player.press("{hard_position}hC").contains("Searching")
+  expect player.app.game().selected == 2
+  expect not player.press("u").contains("Searching")
+  expect player.session.next_timeout() is none
+}
+
+type Choices = List<u8> where it.size <= 40
+
+test "any keys can be drawn on a screen of any size" (choices: Choices, columns: u8, rows: u8) {
+  var player = Player((Int(columns) / 2, Int(rows) / 4))
+  _ = player.press("")
+  for choice in choices {
+    events = player.session.active_events()
+    player.session.send_event(events[choice % events.size])
+    player.session.advance(1s)
+    expect player.press("").lines().size <= Int(rows) / 4
+  }
+}

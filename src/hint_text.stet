@@ -1,0 +1,64 @@
+// Puts a hint into words.
+import extra/tui { Run, Style }
+import ./game { Game, Suggestion }
+import ./keys
+import ./puzzles { letter }
+import ./slices
+import ./space { Axis }
+
+// Returns none if no hint has been asked for.
+pub fn describe(game: Game) -> Run? {
+  if game.suggestion() is some(suggested) {
+    return Run {
+      text: "Hint: {letter(suggested.index)} goes on the ◆ cells. {next_step(game, suggested)}",
+      style: slices.line_style(suggested.index),
+    }
+  }
+
+  match try game.hint?.verdict {
+    :searching(_) => Run { text: "Searching for a way to fill the box…" }
+    :out_of_time => Run {
+      text: "The search ran out of time, so there may or may not be a way from here. Press h to "
+        + "search further.",
+      style: Style { color: :yellow },
+    }
+    :dead_end => Run {
+      text: "The other blocks can't fill the space that's left, so something has to come out. "
+        + "Press u to take back the last block.",
+      style: Style { color: :red, bold: true },
+    }
+    :plan(_) => panic("a plan always makes a suggestion")
+  }
+}
+
+fn next_step(game: Game, suggested: Suggestion) -> Text {
+  if game.selected != suggested.index {
+    return "Pick it with {letter(suggested.index)}, or press f to move it there."
+  }
+
+  held = game.board.blocks[suggested.index]
+  turns = held.turns_to(suggested.target.shape()) else panic("the hint is out of reach")
+  if not turns.is_empty() {
+    typed = turns.map(turn => "{keys.turn_key(turn.plane, turn.is_backward)}").join(" ")
+    return "Turn it with {typed}, or press f to move it there."
+  }
+
+  gap = suggested.target.corner().minus(held.corner())
+  slides = Axis.all.flat_map(axis => {
+    List.filled(Size(gap.along(axis).abs()), "{slide_key(axis, gap.along(axis) < 0)}")
+  })
+
+  if slides.is_empty() { return "It's there now, so set it down." }
+  "Slide it with {slides.join(" ")}, or press f to move it there."
+}
+
+table slide_key(axis: Axis, is_backward: Bool) -> Char {
+  :x | true  => '←'
+  :x | false => '→'
+  :y | true  => '↑'
+  :y | false => '↓'
+  :z | true  => 'a'
+  :z | false => 'd'
+  :w | true  => 'w'
+  :w | false => 's'
+}

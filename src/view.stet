@@ -11,7 +11,7 @@ import ./slices
 import ./space { Axis }
 
 // With any fewer, the largest box needs the legend's room.
-const columns_with_legend = 72
+const wide_columns = 72
 
 // The search runs between keys, this many options at a time, which takes about 10 ms.
 const effort_per_frame = 400_000
@@ -50,7 +50,7 @@ pub fn show(edit app: App) {
 fn box_and_legend(game: Game) {
   ui.with_size((columns, _) => ui.row(height: :fill, gap: 1, () => {
     ui.canvas((edit frame) => slices.draw(edit frame, game.board, game.selected, game.suggestion()))
-    if columns >= columns_with_legend {
+    if columns >= wide_columns {
       ui.column(width: :fixed(help.legend_columns), () => {
         ui.spacer()
         help.legend()
@@ -62,20 +62,24 @@ fn box_and_legend(game: Game) {
 
 fn heading(app: App) {
   size = app.game().board.size
-  ui.row(gap: 2, () => {
+  ui.with_size(height: :fixed(1), (columns, _) => ui.row(gap: 2, () => {
     ui.label("{app.current + 1}. {app.puzzle().title}", style: Style { bold: true })
     ui.label("{size.x}×{size.y}×{size.z}×{size.w}", style: muted)
     ui.spacer()
-    ui.label("? help", style: muted)
-    var dots = List<Run>()
-    for index, is_solved in app.progress() {
-      style = if is_solved { good } else { Style { dim: index != app.current } }
-      text = if index == app.current { "◉ " } else if is_solved { "● " } else { "○ " }
-      dots.push(Run { text, style })
-    }
+    if columns >= wide_columns { progress_dots(app) } else { ui.label("? help", style: muted) }
+  }))
+}
 
-    ui.styled_text(dots, wraps: false)
-  })
+// One dot for each puzzle, which is filled in once that's solved.
+fn progress_dots(app: App) {
+  var dots = List<Run>()
+  for index, is_solved in app.progress() {
+    style = if is_solved { good } else { Style { dim: index != app.current } }
+    text = if index == app.current { "◉ " } else if is_solved { "● " } else { "○ " }
+    dots.push(Run { text, style })
+  }
+
+  ui.styled_text(dots, wraps: false)
 }
 
 // Lists the blocks. The placed ones are solid, and the selected one is in brackets.

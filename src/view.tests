@@ -83,6 +83,13 @@ test "the keys are listed beside the box, unless the box needs the room" {
   expect player.press("?").contains("3 xw")
 }
 
+test "a narrow heading keeps the title and the way to help" {
+  var player = Player((45, 14))
+  heading_line = player.press("").lines()[0]
+  expect heading_line.contains("1. Two Slices  3×2×2×1") and heading_line.contains("? help")
+  expect screen_after("{first_solution}n").contains("● ◉ ○")
+}
+
 test "the help page keeps keys from the game until it's closed" {
   var player = Player()
   expect player.press("?dn").contains("Fill the box with the blocks.")

@@ -1,6 +1,5 @@
-// Types into the built program, PROGRAM, on a terminal of its own, and checks what it draws.
-//
-// Keep this to starting, a key or two and quitting. Test whole screens with a ui.Session.
+// Plays the built program, PROGRAM, on a terminal of its own. This shows what a simulated clock
+// can't: that hints in the largest box arrive in time, and that a long search really stops.
 import exec
 import net
 import settings
@@ -10,7 +9,7 @@ import extra/tui
 // Plays the program's output on `screen`, which is a terminal emulator, until that shows `text`.
 fn wait_for(terminal: net.Conn, edit screen: tui.Pane, text: Str) {
   while not screen.frame(0).text().contains(text) {
-    output = tasks.limit_waits(10s, () => terminal.next()) catch _ { none }
+    output = tasks.limit_waits(30s, () => terminal.next()) catch _ { none }
     _ = screen.push(output else panic("it didn't show {text}, but {screen.frame(0).text()}"))
   }
 }
@@ -31,6 +30,20 @@ fn main() {
   wait_for(terminal, edit screen, "A fits here.")
   terminal.add(" ".bytes)
   wait_for(terminal, edit screen, "B overlaps A.")
+
+  // These three blocks in the last puzzle are a dead end, which takes some 15 seconds to find out.
+  terminal.add("pB4ds D N5d h".bytes)
+  wait_for(terminal, edit screen, "Searching")
+  wait_for(terminal, edit screen, "The search ran out of time")
+
+  terminal.add("uuu".bytes)
+  for name in "ABCDEFGHIJKLMN".chars {
+    terminal.add("{name}h".bytes)
+    wait_for(terminal, edit screen, "Hint: {name} goes")
+    terminal.add("f ".bytes)
+  }
+
+  wait_for(terminal, edit screen, "The box is full!")
   terminal.add("q".bytes)
 
   // Read to the end, since it can't end while the terminal's buffer is full.

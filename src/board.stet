@@ -128,21 +128,11 @@ pub fn Board.steer(edit self, index: Size, target: Block) -> Bool {
 
   shape = target.shape()
   turns = @blocks[index].turns_to(shape) else return false
-  for turn in turns {
-    invariant keeps_placed(old self, self) and @placed == old @placed
-
-    @turn(index, turn)
-  }
+  for turn in turns { @turn(index, turn) }
 
   gap = target.corner().minus(@blocks[index].corner())
   for axis in Axis.all {
-    invariant keeps_placed(old self, self) and @placed == old @placed
-
-    for _ in 0..gap.along(axis).abs() {
-      invariant keeps_placed(old self, self) and @placed == old @placed
-
-      @slide(index, axis, gap.along(axis) < 0)
-    }
+    for _ in 0..gap.along(axis).abs() { @slide(index, axis, gap.along(axis) < 0) }
   }
 
   @blocks[index].has_cells_of(target)

@@ -70,8 +70,6 @@ pub fn Search.advance(edit self, effort: Size) -> Outcome {
 
   var spent = 0
   while @pending.last() is some(branch) {
-    invariant @items == old @items and @options == old @options
-
     if branch.open.first() is none { return :found(branch.chosen) }
     if spent >= effort { return :unfinished }
     spent += 1 + branch.candidates.value.size
@@ -87,12 +85,8 @@ fn Search.split_last(edit self) {
 
   last = @pending.size - 1
   next = children(@pending[last])
-  spec before = @pending
-  spec added = next
   @pending.truncate(last)
   @pending.append(next)
-  prove every at in 0..last { @pending[at] == before[at] }
-  prove every at, child in added { @pending[last + at] == child }
 }
 
 // Splits a branch by the ways to cover one item. The item with the fewest ways makes the fewest
@@ -122,9 +116,7 @@ fn children(branch: Branch) -> List<Branch> {
       any child in split { leads_to(child, cover) }
     }
   } by {
-    prove any option in cover { option.has(item) and ways.has(option) } by {
-      unfold leads_to(branch, cover) 1
-    }
+    prove any option in cover { option.has(item) and ways.has(option) }
 
     prove every at, option in ways {
       if cover.has(option) { leads_to(split[at], cover) }

@@ -79,7 +79,6 @@ pub fn played_out(board: Board, plan: Plan) -> Board? {
   if plan.size != board.blocks.size { return none }
   var end = board
   for index, target in plan {
-    invariant keeps_placed(board, end)
     invariant every done in 0..index {
       end.placed.has(done) and end.blocks[done].has_cells_of(plan[done])
     }

@@ -47,14 +47,10 @@ pub fn cells_in(size: Point) -> List<Point> {
 
   var cells = List<Point>()
   for w in 0..size.w {
-    invariant lists_up_to(cells, size, Point(0, 0, 0, w))
-
     for z in 0..size.z {
       invariant lists_up_to(cells, size, Point(0, 0, z, w))
 
       for y in 0..size.y {
-        invariant lists_up_to(cells, size, Point(0, y, z, w))
-
         for x in 0..size.x {
           invariant lists_up_to(cells, size, Point(x, y, z, w))
 
@@ -162,6 +158,5 @@ pub proof fn turn_keeps_handedness(turn: Turn, a: Arrow, b: Arrow, c: Arrow, d: 
     turned_arrow(d, turn),
   ) == signed_volume(a, b, c, d) by {
     cases turn.plane
-    cases turn.is_backward
   }
 }

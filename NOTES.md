@@ -16,3 +16,15 @@
 5. I'm told that something has to come out only if that's true. A search that runs out of time says
    just that.
 6. The hint on the screen is about the box as it is now.
+
+## Other rules
+- A block turns about its most central cell. The part that sticks out of the box is drawn outside
+  it and marked with `!`, and the picture zooms out if it needs the room.
+- A loose block passes through placed ones, so it needs no clear path to its place.
+- Setting a block down picks the next loose one. A placed block has to be lifted before it can move.
+- A hint is for the block in hand, or for the next loose one if that's placed. It stays while blocks
+  hover, and goes as soon as one is set down or lifted.
+- The last plan that a hint found is used again for as long as it still works, with no new search.
+- Keys work while a search runs. Its five seconds go on counting if the player opens another puzzle.
+- Every puzzle is open from the start, and each is kept as it was left until the program ends.
+- Quitting exits with 0, Ctrl-C with 130, and having no terminal with 1.

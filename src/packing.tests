@@ -1,9 +1,10 @@
-import arrays
 import ./puzzles
 
 // A plain model of the rules, which shares no code with the search. It makes rotations from their
 // definition, as the signed orders of the axes that have determinant 1, and not from quarter turns.
 type Cell = [Int; 4]
+
+fn cell_from(value: fn(Int) -> Int) -> Cell { [value(0), value(1), value(2), value(3)] }
 
 fn model_rotations() -> List<(Cell, Cell)> {
   var found = List<(Cell, Cell)>()
@@ -13,7 +14,7 @@ fn model_rotations() -> List<(Cell, Cell)> {
     var swaps = 0
     for i in 0..4 { swaps += order[..i].count(earlier => earlier > order[i]) }
     for flips in 0..16 {
-      signs = arrays.map([1, 2, 4, 8], bit => if (flips & bit) == 0 { 1 } else { -1 })
+      signs = cell_from(i => if ((flips >> i) & 1) == 0 { 1 } else { -1 })
       if (swaps + flips.count_ones()) % 2 == 0 { found.push((order, signs)) }
     }
   }
@@ -29,11 +30,10 @@ fn coordinates(point: Point) -> Cell { [point.x, point.y, point.z, point.w] }
 fn model_placements(block: Block, free: [Cell]) -> List<List<Int>> {
   var placements = Set<List<Int>>()
   for (order, signs) in rotations {
-    turned =
-      block.cells.map(cell => arrays.map([0, 1, 2, 3], i => signs[i] * coordinates(cell)[order[i]]))
+    turned = block.cells.map(cell => cell_from(i => signs[i] * coordinates(cell)[order[i]]))
     for anchor in free {
       taken = turned.filter_map(cell => {
-        free.find(arrays.map([0, 1, 2, 3], i => cell[i] - turned[0][i] + anchor[i]))
+        free.find(cell_from(i => cell[i] - turned[0][i] + anchor[i]))
       })
 
       if taken.size == turned.size { placements.add(taken.sorted()) }

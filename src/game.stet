@@ -43,10 +43,16 @@ pub fn Game.pick_next(edit self, is_backward: Bool) {
 }
 
 pub fn Game.slide(edit self, axis: Axis, is_backward: Bool) {
+  claim keeps_placed(old @board, @board) and @board.placed == old @board.placed
+
   @board.slide(@selected, axis, is_backward)
 }
 
-pub fn Game.turn(edit self, turn: Turn) { @board.turn(@selected, turn) }
+pub fn Game.turn(edit self, turn: Turn) {
+  claim keeps_placed(old @board, @board) and @board.placed == old @board.placed
+
+  @board.turn(@selected, turn)
+}
 
 // Sets the selected block down and picks the next loose one, or lifts it if it's already down.
 pub fn Game.set_down_or_lift(edit self) {
@@ -104,6 +110,15 @@ pub fn Game.think(edit self, effort: Size, now: Duration) {
 }
 
 pub fn Game.suggestion(self) -> Suggestion? {
+  // A suggestion is for a loose block, and is part of a plan that fills the box.
+  claim if result is some(suggested) {
+    not @board.is_placed(suggested.index)
+      and @hint is some(asked)
+      and asked.verdict is :plan(plan)
+      and packing.leads_to_full_box(asked.board, plan)
+      and plan[suggested.index] == suggested.target
+  }
+
   some(:plan(plan)) = @hint?.verdict else return none
   Suggestion { index: @hinted, target: plan[@hinted] }
 }

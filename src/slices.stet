@@ -71,9 +71,10 @@ pub fn draw(edit frame: Frame, board: Board, selected: Size, suggested: Suggesti
   }
 
   draw_walls(edit frame, layout, board.size)
+  outlined = if board.is_full() { none } else { some(held) }
   for cell in space.cells_in(span) {
     look = look_of(board, selected, suggested, cell) else continue
-    draw_cell(edit frame, layout, cell, look, held)
+    draw_cell(edit frame, layout, cell, look, outlined)
   }
 }
 
@@ -127,14 +128,18 @@ fn look_of(board: Board, selected: Size, suggested: Suggestion?, cell: Point) ->
   }
 }
 
-fn draw_cell(edit frame: Frame, layout: Layout, cell: Point, look: Look, held: Block) {
+fn draw_cell(edit frame: Frame, layout: Layout, cell: Point, look: Look, outlined: Block?) {
   (left, top) = layout.position(cell)
-  is_held = held.cells.has(cell)
   for row in 0..layout.cell_rows {
     var text = ""
     for column in 0..layout.cell_columns() {
       is_middle = column == layout.cell_columns() / 2 and row == (layout.cell_rows - 1) / 2
-      outline = if is_held { outline_at(layout, held, cell, column, row) } else { none }
+      outline = if outlined is some(held) {
+        outline_at(layout, held, cell, column, row)
+      } else {
+        none
+      }
+
       text.push_char(if is_middle { look.mark } else { outline else look.fill })
     }
 
@@ -142,8 +147,9 @@ fn draw_cell(edit frame: Frame, layout: Layout, cell: Point, look: Look, held: B
   }
 }
 
-// The piece of the held block's outline at this character of one of its cells.
+// The piece of the held block's outline at this character of a cell, if it passes there.
 fn outline_at(layout: Layout, held: Block, cell: Point, column: Int, row: Int) -> Char? {
+  if not held.cells.has(cell) { return none }
   if layout.cell_rows == 1 {
     return if column == 0 { '[' } else { ']' }
   }

@@ -60,6 +60,19 @@ test "a hint's cells are shaded, and show through the outline" {
     """
 }
 
+test "a full box has no outline" {
+  puzzle = puzzles.all[0]
+  var board = Board(puzzle.deal().size, puzzle.solution())
+  for index in 0..3 { board.set_down(index) }
+  expect drawn(board, 2, (27, 5)) == """
+            z=1         z=2
+        ┌─────────┐ ┌─────────┐
+    w=1 │ A  A  B │ │ C  C  B │
+        │ A  B  B │ │ C  C  C │
+        └─────────┘ └─────────┘
+    """
+}
+
 test "a frame that's too small says so" {
   expect drawn(puzzles.all[1].deal(), 0, (30, 8)).trim() == "Make the terminal larger."
 }

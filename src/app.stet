@@ -13,9 +13,15 @@ pub fn App.puzzle(self) -> read Puzzle { puzzles.all[@current] }
 pub fn App.game(self) -> edit Game { @games[@current] }
 
 pub fn App.open_next(edit self, is_backward: Bool) {
+  claim @games == old @games
+
   step = if is_backward { -1 } else { 1 }
   @current = (@current + step).floor_mod(@games.size)
 }
 
 // Whether each puzzle's box is full.
-pub fn App.progress(self) -> List<Bool> { @games.map(game => game.board.is_full()) }
+pub fn App.progress(self) -> List<Bool> {
+  claim result.size == @games.size and every i, game in @games { result[i] == game.board.is_full() }
+
+  @games.map(game => game.board.is_full())
+}

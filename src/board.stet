@@ -23,6 +23,8 @@ pub type Board {
       a == b or every cell in @blocks[a].cells { not @blocks[b].cells.has(cell) }
     }
   }
+  // No block is listed twice, so taking back the last one leaves all the others.
+  claim @placed.all_distinct(index => index)
 
 pub type Refusal = sticks_out | overlaps
 
@@ -31,6 +33,21 @@ pub type Refusal = sticks_out | overlaps
 pub spec fn keeps_placed(before: Board, after: Board) -> Bool {
   after.size == before.size and after.dealt == before.dealt and every index in before.placed {
     after.placed.has(index) and after.blocks[index] == before.blocks[index]
+  }
+}
+
+// The boards differ at most in which blocks are set down.
+pub spec fn moves_nothing(before: Board, after: Board) -> Bool {
+  after.size == before.size and after.dealt == before.dealt and after.blocks == before.blocks
+}
+
+// Every cell of this block is in the box, and isn't in any other block that's set down.
+pub spec fn is_on_free_cells(board: Board, index: Size) -> Bool {
+  require index < board.blocks.size
+
+  every cell in board.blocks[index].cells {
+    cell.is_inside(board.size)
+      and every other in board.placed { other == index or not board.blocks[other].cells.has(cell) }
   }
 }
 
@@ -99,12 +116,9 @@ pub fn Board.set_down(edit self, index: Size) {
   claim keeps_placed(old self, self) and @blocks == old @blocks
 
   // A block can always be set down on free cells.
-  claim succeeds == every cell in @blocks[index].cells {
-    cell.is_inside(@size)
-      and every other in old @placed { other == index or not @blocks[other].cells.has(cell) }
-  }
-
-  claim if succeeds { @placed.has(index) } else { @placed == old @placed }
+  claim succeeds == is_on_free_cells(old self, index)
+  claim @placed
+    == if fails or (old @placed).has(index) { old @placed } else { old @placed + [index] }
 
   if @refusal(index) is some(reason) { fail reason }
   @placed.push_unique(index)
@@ -112,7 +126,8 @@ pub fn Board.set_down(edit self, index: Size) {
 
 // Takes a block out. It hovers where it was.
 pub fn Board.lift(edit self, index: Size) {
-  claim @blocks == old @blocks
+  claim moves_nothing(old self, self)
+  claim @placed == (old @placed).filter(other => other != index)
   claim every other: Size {
     @placed.has(other) == (other != index and (old @placed).has(other))
   }

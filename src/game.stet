@@ -1,6 +1,6 @@
 // One puzzle as it's being played. This module knows nothing about keys or the screen.
 import ./block { Block }
-import ./board { Board, keeps_placed }
+import ./board { Board, is_on_free_cells, keeps_placed, moves_nothing }
 import ./hint { Hint }
 import ./packing { Plan }
 import ./space { Axis, Turn }
@@ -34,10 +34,14 @@ pub fn Game.new(board: Board) -> Game {
 
 // Does nothing if the puzzle has no such block.
 pub fn Game.pick(edit self, index: Size) {
+  claim @board == old @board
+
   if index < @board.blocks.size { @selected = index }
 }
 
 pub fn Game.pick_next(edit self, is_backward: Bool) {
+  claim @board == old @board
+
   step = if is_backward { -1 } else { 1 }
   @selected = (@selected + step).floor_mod(@board.blocks.size)
 }
@@ -56,6 +60,18 @@ pub fn Game.turn(edit self, turn: Turn) {
 
 // Sets the selected block down and picks the next loose one, or lifts it if it's already down.
 pub fn Game.set_down_or_lift(edit self) {
+  claim moves_nothing(old @board, @board)
+
+  // Only the selected block goes up or down, and the others keep their order.
+  claim @board.placed
+    == if (old @board).placed.has(old @selected) {
+      (old @board).placed.filter(index => index != old @selected)
+    } else if is_on_free_cells(old @board, old @selected) {
+      old @board.placed + [old @selected]
+    } else {
+      old @board.placed
+    }
+
   if @board.is_placed(@selected) { return @lift(@selected) }
 
   // The screen already says why a block doesn't fit, so a refusal needs no message.
@@ -76,6 +92,15 @@ fn Game.pick_loose(edit self) {
 
 // Lifts the block that was set down last.
 pub fn Game.take_back(edit self) {
+  claim moves_nothing(old @board, @board)
+
+  // The newest block comes up into the player's hand, and all the others stay down.
+  claim if (old @board).placed.is_empty() {
+    @board.placed.is_empty()
+  } else {
+    @board.placed + [@selected] == old @board.placed
+  }
+
   if @board.placed.last() is some(latest) { @lift(latest) }
 }
 

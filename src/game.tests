@@ -35,6 +35,34 @@ test "blocks are taken back newest first, and any of them can be lifted" {
   expect game.board.placed.is_empty() and game.selected == 0
 }
 
+// The largest box, filled as in its picture, but from the last block to the first.
+fn full_game() -> Game {
+  puzzle = puzzles.all[11]
+  var board = Board(puzzle.deal().size, puzzle.solution())
+  for index in reverse 0..board.blocks.size { board.set_down(index) }
+  Game(board)
+}
+
+test "lifting a block leaves every other one down, whatever its age" {
+  var game = full_game()
+  before = game.board
+  lifted = Size(each(0..14))
+  game.pick(lifted)
+  game.set_down_or_lift()
+  expect game.board.loose() == [lifted] and game.selected == lifted
+  expect game.board.blocks == before.blocks
+}
+
+test "a full box is taken back one block at a time" {
+  var game = full_game()
+  before = game.board
+  for count in 1..=14 {
+    game.take_back()
+    expect game.board.placed == before.placed[..14 - count] and game.selected == count - 1
+    expect game.board.blocks == before.blocks
+  }
+}
+
 fn Game.wait_for_hint(edit self) {
   @ask_for_hint(0s)
   while @is_thinking() { @think(100_000, 0s) }

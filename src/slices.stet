@@ -104,6 +104,10 @@ fn draw_walls(edit frame: Frame, layout: Layout, size: Point) {
 type Look { mark: Char, style: Style, fill: Char = ' ' }
 
 fn look_of(board: Board, selected: Size, suggested: Suggestion?, cell: Point) -> Look? {
+  // The cells that are marked as the hint's are just those of the suggestion.
+  claim (result?.mark == '◆')
+    == (cell.is_inside(board.size) and suggested is some(hinted) and hinted.target.cells.has(cell))
+
   is_held = board.blocks[selected].cells.has(cell)
   if not cell.is_inside(board.size) {
     return if is_held { Look { mark: '!', style: Style { color: :red, bold: true } } } else { none }

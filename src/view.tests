@@ -1,4 +1,6 @@
 // A Session runs the view with no terminal.
+import ./screen_reader { cells_marked, marks_on }
+import ./space { Point }
 
 const up = "\x1b[A"
 const down = "\x1b[B"
@@ -35,7 +37,7 @@ test "each slide key goes its own way" {
   var player = Player()
   _ = player.press("pL")
   start = player.app.game().board.blocks[11]
-  expect start.extent().is_inside(space.Point(3, 3, 3, 3))
+  expect start.extent().is_inside(Point(3, 3, 3, 3))
   (there, back, axis) =
     each((right, left, Axis.x), (down, up, Axis.y), ("d", "a", :z), ("s", "w", :w))
   _ = player.press(there)
@@ -128,6 +130,39 @@ test "every puzzle is solved by typing just the turns and slides that the hints 
   }
 
   expect player.press("").contains("The box is full!")
+}
+
+test "every box is filled by setting each block down on the ◆ cells, at any size of screen" {
+  set_time_limit(120s)
+  var player = Player(each((80, 24), (60, 24), (150, 50)))
+  _ = player.press("n".repeat(each(0..puzzles.all.size)))
+  size = player.app.game().board.size
+  var filled = Map<Point, Char>()
+  for index in reverse 0..player.app.puzzle().scramble.size {
+    name = letter(index)
+    _ = player.press("{name}")
+    screen = player.wait_for_hint()
+    marked = cells_marked(screen, size, '◆')
+    expect screen.contains("Hint: {name} goes on the ◆ cells.")
+    expect screen.count("◆") == marked.size + 1 and not screen.contains("is full")
+
+    // The marks stay where they are while the block moves, and go once it's down.
+    expect cells_marked(player.press("3{right}"), size, '◆') == marked
+    expect cells_marked(player.press("f"), size, '◆') == marked
+    expect not player.press(" ").contains("◆")
+    expect cells_marked(player.press("{name}"), size, name) == marked
+    for cell in marked { filled[cell] = name }
+  }
+
+  screen = player.press("")
+  expect marks_on(screen, size) == filled and screen.contains("The box is full!")
+}
+
+test "a hint is drawn only in its own puzzle, and is still there on return" {
+  var player = Player()
+  hinted = player.wait_for_hint()
+  expect not player.press("n").contains("◆")
+  expect player.press("p") == hinted
 }
 
 test "f picks the hinted block and moves it, and does nothing without a hint" {

@@ -87,8 +87,7 @@ test "the search is offered just the placements that the model has" {
   cells = space.cells_in(board.size)
   for index, block in board.blocks {
     offered = options_for(board, index).map(option => {
-      var items = List<Int>()
-      option.for_each(item => items.push(item))
+      var items = items_in(option)
       expect items.pop() == cells.size + index
       items
     })
@@ -98,8 +97,35 @@ test "the search is offered just the placements that the model has" {
   }
 }
 
+fn items_in(set: ItemSet) -> List<Int> {
+  var items = List<Int>()
+  set.for_each(item => items.push(item))
+  items
+}
+
+test "at every stage of a puzzle, a new search has the model's cells, blocks and placements" {
+  set_time_limit(120s)
+  puzzle = each(puzzles.all)
+  board = nearly_solved(puzzle, Size(each(0..=puzzle.scramble.size)))
+  search = search_from(board)
+  cells = space.cells_in(board.size).map(coordinates)
+  free = free_cells(board)
+  free_items = free.map(cell => cells.find(cell) else panic("it isn't in the box"))
+  expect items_in(search.items) == free_items + board.loose().map(index => cells.size + index)
+
+  fitting = search.options.value.filter(option => option.is_within(search.items))
+  expected = board.loose().flat_map(index => {
+    placements = model_placements(board.blocks[index], free)
+    placements.map(taken => taken.map(at => free_items[at]) + [cells.size + index])
+  })
+
+  expect Set.of(fitting.map(items_in)) == Set.of(expected)
+}
+
 test "a position on the way to a puzzle's picture can be finished" {
-  board = nearly_solved(each(puzzles.all), 5)
+  set_time_limit(120s)
+  puzzle = each(puzzles.all)
+  board = nearly_solved(puzzle, Size(each(0..=puzzle.scramble.size)))
   expect solved(board) is some(plan) and leads_to_full_box(board, plan)
 }
 

@@ -6,12 +6,45 @@ import settings
 import tasks
 import extra/tui
 
-// Plays the program's output on `screen`, which is a terminal emulator, until that shows `text`.
-fn wait_for(terminal: net.Conn, edit screen: tui.Pane, text: Str) {
-  while not screen.frame(0).text().contains(text) {
+const time_limit = 5s  // README.md promises this.
+const out_of_time = "The search ran out of time"
+const dead_end = "something has to come"
+
+// Plays the program's output on `screen`, which is a terminal emulator, until that shows one of
+// these texts, and returns it.
+fn wait_for_any(terminal: net.Conn, edit screen: tui.Pane, texts: [Text]) -> Text {
+  loop {
+    shown = screen.frame(0).text()
+    if texts.first_where(text => shown.contains(text)) is some(found) { return found }
     output = tasks.limit_waits(30s, () => terminal.next()) catch _ { none }
-    _ = screen.push(output else panic("it didn't show {text}, but {screen.frame(0).text()}"))
+    _ = screen.push(output else panic("it didn't show {texts}, but {shown}"))
   }
+}
+
+fn wait_for(terminal: net.Conn, edit screen: tui.Pane, text: Str) {
+  _ = wait_for_any(terminal, edit screen, [text])
+}
+
+// A search gets no work done while another puzzle is open, but its time goes on counting. So this
+// one runs out of time however fast the machine is.
+fn run_out_of_time(terminal: net.Conn, edit screen: tui.Pane) {
+  terminal.add("hn".bytes)
+  wait_for(terminal, edit screen, "1. Two Slices")
+  _ = tasks.sleep(time_limit)
+  terminal.add("p".bytes)
+  wait_for(terminal, edit screen, out_of_time)
+}
+
+// Left to run, the search has to use all of its time and then stop, unless the machine is fast
+// enough to reach the dead end first.
+fn search_further(terminal: net.Conn, edit screen: tui.Pane) {
+  start = Clock.monotonic()
+  terminal.add("h".bytes)
+  wait_for(terminal, edit screen, "Searching")
+  verdict = wait_for_any(terminal, edit screen, [out_of_time, dead_end])
+  taken = Clock.monotonic() - start
+  if verdict == out_of_time and taken < time_limit { panic("it gave up after {taken}") }
+  if taken > time_limit * 2 { panic("it searched for {taken}") }
 }
 
 fn main() {
@@ -32,9 +65,10 @@ fn main() {
   wait_for(terminal, edit screen, "B overlaps A.")
 
   // These three blocks in the last puzzle are a dead end, which takes some 15 seconds to find out.
-  terminal.add("pB4ds D N5d h".bytes)
-  wait_for(terminal, edit screen, "Searching")
-  wait_for(terminal, edit screen, "The search ran out of time")
+  terminal.add("pB4ds D N5d ".bytes)
+  wait_for(terminal, edit screen, "12. Eighty-One")
+  run_out_of_time(terminal, edit screen)
+  search_further(terminal, edit screen)
 
   terminal.add("uuu".bytes)
   for name in "ABCDEFGHIJKLMN".chars {

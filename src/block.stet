@@ -1,5 +1,6 @@
 // A block is some cells that move as one. Sliding and turning are the only ways to change one.
-import ./space { Axis, Point, Turn, arrow }
+import ./orientations { orientation_after, oriented }
+import ./space { Arrow, Axis, Point, Turn, arrow }
 
 // The first cell is the pivot, which stays where it is in a turn.
 pub type Block { pub readonly cells: List<Point> } where cells.size > 0
@@ -51,20 +52,65 @@ spec fn twist(block: Block, i: Int, j: Int, k: Int, l: Int) -> Int {
   )
 }
 
+// `b` is `a` in this orientation, and slid anywhere.
+pub spec fn is_oriented(a: Block, b: Block, orientation: Arrow) -> Bool {
+  opaque
+  b.cells.size == a.cells.size and every i in 0..a.cells.size {
+    arrow(b.cells[0], b.cells[i]) == oriented(arrow(a.cells[0], a.cells[i]), orientation)
+  }
+}
+
+// `b` is `a` after slides and one of the listed ways to turn.
+pub spec fn is_reachable(a: Block, b: Block) -> Bool {
+  opaque
+  any turns in orientations.all.turn_lists { is_oriented(a, b, orientation_after(turns)) }
+}
+
+pub proof fn starts_reachable(block: Block) {
+  claim is_reachable(block, block)
+  prove orientations.all.turn_lists[0].is_empty()
+  prove is_oriented(block, block, orientation_after(orientations.all.turn_lists[0]))
+}
+
 pub fn Block.moved(self, step: Point) -> Block {
   claim is_congruent(self, result)
+  claim every start: Block {
+    if is_reachable(start, self) { is_reachable(start, result) }
+  }
 
   Block { cells: @cells.map(cell => cell.plus(step)) }
 }
 
 pub fn Block.turned(self, turn: Turn) -> Block {
   claim is_congruent(self, result)
+  claim every start: Block {
+    if is_reachable(start, self) { is_reachable(start, result) }
+  }
+
+  claim every start: Block {
+    every orientation: Arrow {
+      if is_oriented(start, self, orientation) {
+        is_oriented(start, result, space.turned_arrow(orientation, turn))
+      }
+    }
+  }
 
   pivot = @cells[0]
   turned = Block { cells: @cells.map(cell => cell.minus(pivot).turned(turn).plus(pivot)) }
   prove every i, a in @cells {
     every j, b in @cells {
       arrow(turned.cells[i], turned.cells[j]) == space.turned_arrow(arrow(a, b), turn)
+    }
+  }
+
+  prove every start: Block {
+    if is_reachable(start, self) { is_reachable(start, turned) }
+  } by {
+    prove every turns in orientations.all.turn_lists {
+      if is_oriented(start, self, orientation_after(turns)) { is_reachable(start, turned) }
+    } by {
+      orientations.none_is_missing(orientations.all, turns, turn)
+      prove is_oriented(start, turned, space.turned_arrow(orientation_after(turns), turn))
     }
   }
 
@@ -95,6 +141,9 @@ pub fn Block.extent(self) -> Point {
 // where it's too long, it starts at the near wall and sticks out of the far one.
 pub fn Block.nudged_into(self, size: Point) -> Block {
   claim is_congruent(self, result)
+  claim every start: Block {
+    if is_reachable(start, self) { is_reachable(start, result) }
+  }
 
   corner = @corner()
   room = size.minus(@extent())
@@ -122,33 +171,12 @@ fn Block.after_turns(self, turns: [Turn]) -> Block {
   block
 }
 
-// One shortest list of the player's turns for each orientation, with the shortest lists first.
-const turn_lists: List<List<Turn>> = find_turn_lists()
-
-fn find_turn_lists() -> List<List<Turn>> {
-  // This point's coordinates all differ, so each orientation takes it somewhere else.
-  probe = Point(1, 2, 3, 4)
-  var reached: List<Point> = [probe], lists: List<List<Turn>> = [[]], next = 0
-  while next < reached.size {
-    for turn in space.all_turns {
-      turned = reached[next].turned(turn)
-      if reached.has(turned) { continue }
-      reached.push(turned)
-      lists.push(lists[next] + [turn])
-    }
-
-    next += 1
-  }
-
-  lists
-}
-
 // Every shape that the player can turn this block into, once each.
 pub fn Block.shapes(self) -> List<List<Point>> {
-  Set.of(turn_lists.map(turns => @after_turns(turns).shape())).keys()
+  Set.of(orientations.all.turn_lists.map(turns => @after_turns(turns).shape())).keys()
 }
 
 // The fewest turns that give this block that shape, or none if no turns do.
 pub fn Block.turns_to(self, shape: [Point]) -> List<Turn>? {
-  turn_lists.first_where(turns => @after_turns(turns).shape() == shape)
+  orientations.all.turn_lists.first_where(turns => @after_turns(turns).shape() == shape)
 }

@@ -31,6 +31,7 @@ test "a block that's too long starts at the near wall" {
 }
 
 test "the turns reach all 192 rotations of four dimensions, in at most four turns" {
+  turn_lists = orientations.all.turn_lists
   expect turn_lists.size == 192 and turn_lists.all(turns => turns.size <= 4)
 }
 

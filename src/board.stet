@@ -1,5 +1,5 @@
 // The box and its blocks, with the moves that the player has. A block is known by its index.
-import ./block { Block, is_congruent }
+import ./block { Block, is_congruent, is_reachable }
 import ./space { Axis, Point, Turn }
 
 pub type Board {
@@ -13,6 +13,8 @@ pub type Board {
 }
   // No block is ever lost, bent or mirrored.
   claim @blocks.size == @dealt.size and every i, block in @blocks { is_congruent(@dealt[i], block) }
+  // However it's been turned, it's in an orientation that the search tries.
+  claim every i, block in @blocks { is_reachable(@dealt[i], block) }
   // What's been set down is inside the box.
   claim every index in @placed {
     index < @blocks.size and every cell in @blocks[index].cells { cell.is_inside(@size) }

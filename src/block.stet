@@ -1,6 +1,6 @@
 // A block is some cells that move as one. Sliding and turning are the only ways to change one.
 import ./orientations { orientation_after, oriented }
-import ./space { Arrow, Axis, Point, Turn, arrow }
+import ./space { Arrow, Axis, Point, Turn, arrow, origin }
 
 // The first cell is the pivot, which stays where it is in a turn.
 pub type Block { pub readonly cells: List<Point> } where cells.size > 0
@@ -119,6 +119,14 @@ pub fn Block.turned(self, turn: Turn) -> Block {
 
 // The lowest coordinate along each axis.
 pub fn Block.corner(self) -> Point {
+  claim every axis: Axis {
+    every cell in @cells { result.along(axis) <= cell.along(axis) }
+  }
+
+  claim every axis: Axis {
+    any cell in @cells { result.along(axis) == cell.along(axis) }
+  }
+
   var low = @cells[0]
   for cell in @cells {
     low = Point.from_axes(axis => min(low.along(axis), cell.along(axis)))
@@ -129,6 +137,12 @@ pub fn Block.corner(self) -> Point {
 
 // The size of the smallest box that holds the block as it's turned now.
 pub fn Block.extent(self) -> Point {
+  claim every axis: Axis {
+    any cell in @cells {
+      result.along(axis) == cell.along(axis) - @corner().along(axis) + 1
+    }
+  }
+
   var high = @cells[0]
   for cell in @cells {
     high = Point.from_axes(axis => max(high.along(axis), cell.along(axis)))
@@ -159,24 +173,102 @@ pub fn Block.has_cells_of(self, other: Block) -> Bool {
   @cells.size == other.cells.size and @cells.all(cell => other.cells.has(cell))
 }
 
+// Starting from `corner`, the shape covers just these cells.
+pub spec fn lies_on(shape: [Point], corner: Point, cells: [Point]) -> Bool {
+  opaque
+  every cell in cells {
+    any step in shape { arrow(corner, cell) == arrow(origin, step) }
+  }
+    and every step in shape {
+      any cell in cells { arrow(corner, cell) == arrow(origin, step) }
+    }
+}
+
+pub spec fn has_shape(block: Block, shape: [Point]) -> Bool {
+  lies_on(shape, block.corner(), block.cells)
+}
+
 // The cells measured from the corner, in order. Blocks that differ only by slides have one shape.
 pub fn Block.shape(self) -> List<Point> {
+  claim has_shape(self, result)
+
   corner = @corner()
   @cells.map(cell => cell.minus(corner)).sorted_by(cell => cell.rank())
 }
 
 fn Block.after_turns(self, turns: [Turn]) -> Block {
+  claim is_oriented(self, result, orientation_after(turns))
+
   var block = self
-  for turn in turns { block = block.turned(turn) }
+  for at, turn in turns {
+    invariant is_oriented(self, block, orientation_after(turns[..at]))
+
+    block = block.turned(turn)
+  }
+
   block
 }
 
 // Every shape that the player can turn this block into, once each.
 pub fn Block.shapes(self) -> List<List<Point>> {
-  Set.of(orientations.all.turn_lists.map(turns => @after_turns(turns).shape())).keys()
+  claim every other: Block {
+    if is_reachable(self, other) {
+      any shape in result { has_shape(other, shape) }
+    }
+  }
+
+  shapes = orientations.all.turn_lists.map(turns => @shape_after(turns))
+  prove every other: Block {
+    if is_reachable(self, other) {
+      any shape in shapes { has_shape(other, shape) }
+    }
+  }
+
+  Set.of(shapes).keys()
+}
+
+fn Block.shape_after(self, turns: [Turn]) -> List<Point> {
+  claim every other: Block {
+    if is_oriented(self, other, orientation_after(turns)) { has_shape(other, result) }
+  }
+
+  turned = @after_turns(turns)
+  shape = turned.shape()
+  prove every other: Block {
+    if is_oriented(self, other, orientation_after(turns)) { has_shape(other, shape) }
+  } by {
+    slides_keep_shape(turned, other, shape)
+  }
+
+  shape
+}
+
+proof fn slides_keep_shape(a: Block, b: Block, shape: [Point]) {
+  require has_shape(a, shape), b.cells.size == a.cells.size
+  require every i in 0..a.cells.size {
+    arrow(a.cells[0], a.cells[i]) == arrow(b.cells[0], b.cells[i])
+  }
+
+  claim has_shape(b, shape)
+
+  prove every axis: Axis {
+    a.corner().along(axis) - a.cells[0].along(axis)
+      == b.corner().along(axis) - b.cells[0].along(axis)
+  }
+
+  prove arrow(a.corner(), a.cells[0]) == arrow(b.corner(), b.cells[0]) by {
+    prove every axis in [Axis.x, :y, :z, :w] {
+      a.corner().along(axis) - a.cells[0].along(axis)
+        == b.corner().along(axis) - b.cells[0].along(axis)
+    }
+  }
+
+  prove every i in 0..a.cells.size {
+    arrow(a.corner(), a.cells[i]) == arrow(b.corner(), b.cells[i])
+  }
 }
 
 // The fewest turns that give this block that shape, or none if no turns do.
 pub fn Block.turns_to(self, shape: [Point]) -> List<Turn>? {
-  orientations.all.turn_lists.first_where(turns => @after_turns(turns).shape() == shape)
+  orientations.all.turn_lists.first_where(turns => @shape_after(turns) == shape)
 }

@@ -8,6 +8,7 @@ pub type Block { pub readonly cells: List<Point> } where cells.size > 0
 // Returns a block of these cells, whose pivot is the one nearest to all the others.
 pub fn Block.new(cells: [Point]) -> Block {
   require cells.size > 0
+  claim every cell: Point { result.cells.has(cell) == cells.has(cell) }
 
   Block { cells: cells.sorted_by(cell => cells.sum(other => steps_between(cell, other))) }
 }

@@ -61,6 +61,10 @@ pub fn Board.is_placed(self, index: Size) -> Bool { @placed.has(index) }
 
 // The blocks that aren't set down.
 pub fn Board.loose(self) -> List<Size> {
+  claim every index: Size {
+    result.has(index) == (index < @blocks.size and not @placed.has(index))
+  }
+
   var loose = List<Size>()
   for index in 0..@blocks.size {
     if not @is_placed(index) { loose.push(index) }
@@ -71,6 +75,11 @@ pub fn Board.loose(self) -> List<Size> {
 
 // The placed block that fills this cell.
 pub fn Board.owner(self, cell: Point) -> Size? {
+  claim match result {
+    some(index) => @placed.has(index) and @blocks[index].cells.has(cell)
+    none => every index in @placed { not @blocks[index].cells.has(cell) }
+  }
+
   @placed.first_where(index => @blocks[index].cells.has(cell))
 }
 

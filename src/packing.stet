@@ -2,47 +2,154 @@
 //
 // There's an item for each empty cell and for each loose block. An option is one way to set one
 // block down, and holds that block's item and those of its cells.
-import ./block { Block }
+import ./block { Block, has_shape, is_reachable, lies_on }
 import ./board { Board, keeps_placed }
 import ./exact_cover { Search }
 import ./item_set { Item, ItemSet }
-import ./space { Point }
+import ./space { Axis, Point, arrow, origin }
 
 // Where every block is in a full box, in the order of the board's blocks.
 pub type Plan = List<Block>
 
-// A cell's item is its position in `space.cells_in`.
-fn cell_item(size: Point, cell: Point) -> Item {
+spec fn cell_number(size: Point, cell: Point) -> Int {
+  opaque
   ((cell.w * size.z + cell.z) * size.y + cell.y) * size.x + cell.x
 }
 
-fn block_item(size: Point, index: Size) -> Item { size.x * size.y * size.z * size.w + index }
+spec fn cell_count(size: Point) -> Int {
+  opaque
+  size.x * size.y * size.z * size.w
+}
+
+// A cell's item is its position in `space.cells_in`.
+fn cell_item(size: Point, cell: Point) -> Item {
+  claim result == cell_number(size, cell)
+
+  ((cell.w * size.z + cell.z) * size.y + cell.y) * size.x + cell.x
+}
+
+fn block_item(size: Point, index: Size) -> Item {
+  claim result == cell_count(size) + index
+
+  size.x * size.y * size.z * size.w + index
+}
+
+// The item stands for an empty cell or a loose block.
+spec fn is_open(board: Board, item: Item) -> Bool {
+  opaque
+  any cell: Point {
+    is_empty(board, cell) and item == cell_number(board.size, cell)
+  }
+    or any index in 0..board.blocks.size {
+      not board.placed.has(index) and item == cell_count(board.size) + index
+    }
+}
+
+spec fn is_empty(board: Board, cell: Point) -> Bool {
+  cell.is_inside(board.size)
+    and every index in board.placed { not board.blocks[index].cells.has(cell) }
+}
 
 fn open_items(board: Board) -> ItemSet {
+  claim every item: Item { result.has(item) == is_open(board, item) }
+
   empty_cells = space.cells_in(board.size).filter(cell => board.owner(cell) is none)
   cell_items = empty_cells.map(cell => cell_item(board.size, cell))
-  ItemSet.of(cell_items + board.loose().map(index => block_item(board.size, index)))
+  block_items = board.loose().map(index => block_item(board.size, index))
+  prove every cell: Point { empty_cells.has(cell) == is_empty(board, cell) }
+  prove every item in cell_items { is_open(board, item) }
+  prove every item in block_items { is_open(board, item) }
+  prove every item: Item {
+    if is_open(board, item) { cell_items.has(item) or block_items.has(item) }
+  }
+
+  ItemSet.of(cell_items + block_items)
+}
+
+// The option holds just the items of block `index` and of these cells.
+spec fn stands_for(option: ItemSet, size: Point, index: Int, cells: [Point]) -> Bool {
+  opaque
+  every item: Item {
+    option.has(item)
+      == (item == cell_count(size) + index or any cell in cells { item == cell_number(size, cell) })
+  }
+}
+
+spec fn is_offered(options: [ItemSet], size: Point, index: Int, block: Block) -> Bool {
+  any option in options { stands_for(option, size, index, block.cells) }
+}
+
+fn option_at(size: Point, index: Size, shape: [Point], corner: Point) -> ItemSet {
+  claim every block: Block {
+    if lies_on(shape, corner, block.cells) { stands_for(result, size, index, block.cells) }
+  }
+
+  var option = ItemSet.empty().including(block_item(size, index))
+  spec var cells: [Point] = []
+  for at, step in shape {
+    invariant stands_for(option, size, index, cells) and cells.size == at
+    invariant every i in 0..at { arrow(corner, cells[i]) == arrow(origin, shape[i]) }
+
+    cell = step.plus(corner)
+    option = option.including(cell_item(size, cell))
+    spec cells += [cell]
+  }
+
+  option
+}
+
+// Every way to lay this shape in an empty box.
+fn options_in_shape(size: Point, index: Size, shape: [Point]) -> List<ItemSet> {
+  claim every block: Block {
+    if has_shape(block, shape) and block.is_inside(size) { is_offered(result, size, index, block) }
+  }
+
+  extent = Block(shape).extent()
+  corners = space.cells_in(size.minus(extent).plus(Point(1, 1, 1, 1)))
+  prove every block: Block {
+    if has_shape(block, shape) and block.is_inside(size) { corners.has(block.corner()) }
+  } by {
+    prove every axis: Axis {
+      0 <= block.corner().along(axis) <= size.along(axis) - extent.along(axis)
+    }
+
+    prove every axis in [Axis.x, :y, :z, :w] {
+      0 <= block.corner().along(axis) <= size.along(axis) - extent.along(axis)
+    }
+  }
+
+  corners.map(corner => option_at(size, index, shape, corner))
 }
 
 // Every way to set this block down in an empty box.
 fn options_for(board: Board, index: Size) -> List<ItemSet> {
-  var options = List<ItemSet>()
-  for shape in board.dealt[index].shapes() {
-    room = board.size.minus(Block(shape).extent())
-    for corner in space.cells_in(room.plus(Point(1, 1, 1, 1))) {
-      var option = ItemSet.empty().including(block_item(board.size, index))
-      for cell in shape {
-        option = option.including(cell_item(board.size, cell.plus(corner)))
-      }
-
-      options.push(option)
+  require index < board.dealt.size
+  claim every block: Block {
+    if is_reachable(board.dealt[index], block) and block.is_inside(board.size) {
+      is_offered(result, board.size, index, block)
     }
   }
 
-  options
+  board.dealt[index].shapes().flat_map(shape => options_in_shape(board.size, index, shape))
+}
+
+// Wherever the player could set a loose block down, one of the options stands for that.
+spec fn offers_all(options: [ItemSet], board: Board) -> Bool {
+  opaque
+  every index, dealt in board.dealt {
+    every block: Block {
+      if not board.placed.has(index)
+          and is_reachable(dealt, block)
+          and block.is_inside(board.size) {
+        is_offered(options, board.size, index, block)
+      }
+    }
+  }
 }
 
 fn all_options(board: Board) -> List<ItemSet> {
+  claim offers_all(result, board)
+
   board.loose().flat_map(index => options_for(board, index))
 }
 

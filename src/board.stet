@@ -53,6 +53,29 @@ pub spec fn is_on_free_cells(board: Board, index: Size) -> Bool {
   }
 }
 
+// `end` is a full box that has every block in it, and has kept those that are set down on `board`.
+pub spec fn is_finish_of(end: Board, board: Board) -> Bool {
+  opaque
+  keeps_placed(board, end)
+    and every index in 0..end.blocks.size { end.placed.has(index) }
+    and is_filled(end)
+}
+
+pub spec fn is_filled(board: Board) -> Bool {
+  every cell: Point {
+    if cell.is_inside(board.size) {
+      any index in board.placed { board.blocks[index].cells.has(cell) }
+    }
+  }
+}
+
+// Something has to come out. Whatever the player's moves lead to is a Board, so this covers every
+// way to play on.
+pub spec fn is_hopeless(board: Board) -> Bool {
+  opaque
+  every end: Board { not is_finish_of(end, board) }
+}
+
 pub fn Board.new(size: Point, blocks: [Block]) -> Board {
   Board { size, dealt: blocks, blocks, placed: [] }
 }
@@ -84,11 +107,7 @@ pub fn Board.owner(self, cell: Point) -> Size? {
 }
 
 pub fn Board.is_full(self) -> Bool {
-  claim result == every cell: Point {
-    if cell.is_inside(@size) {
-      any index in @placed { @blocks[index].cells.has(cell) }
-    }
-  }
+  claim result == is_filled(self)
 
   space.cells_in(@size).all(cell => @owner(cell) is not none)
 }

@@ -1,6 +1,6 @@
 // One puzzle as it's being played. This module knows nothing about keys or the screen.
 import ./block { Block }
-import ./board { Board, is_on_free_cells, keeps_placed, moves_nothing }
+import ./board { Board, is_hopeless, is_on_free_cells, keeps_placed, moves_nothing }
 import ./hint { Hint }
 import ./packing { Plan }
 import ./space { Axis, Turn }
@@ -18,6 +18,8 @@ pub type Game {
   claim if @hint is some(asked) {
     keeps_placed(asked.board, @board) and asked.board.placed == @board.placed
   }
+  // It says that something has to come out only if that's true of the box as it is now.
+  claim if @hint is some(asked) and asked.verdict is :dead_end { is_hopeless(@board) }
   // It's for a block that's still loose.
   claim if @hint is not none {
     @hinted < @board.blocks.size and not @board.is_placed(@hinted)

@@ -1,7 +1,6 @@
 // One request for a hint: its search, its time limit and what it has found out.
-import ./board { Board }
-import ./exact_cover { Search, is_cover }
-import ./item_set { ItemSet }
+import ./board { Board, is_hopeless }
+import ./exact_cover { Search }
 import ./packing { Plan }
 
 pub const time_limit = 5s
@@ -17,10 +16,8 @@ pub type Hint {
   claim packing.is_search_from(@search, @board)
   // A plan can be followed to a full box that keeps what's placed.
   claim if @verdict is :plan(plan) { packing.leads_to_full_box(@board, plan) }
-  // A position is called hopeless only if it has no cover, however little time the search had.
-  claim if @verdict is :dead_end {
-    every cover: List<ItemSet> { not is_cover(cover, @search.items, @search.options.value) }
-  }
+  // A position is called hopeless only if it is, however little time the search had.
+  claim if @verdict is :dead_end { is_hopeless(@board) }
 
 // `earlier` is the last plan that was found. It's kept if it still works, so that a player who
 // follows hints is led to one box, and never meets a search that runs out of time.
@@ -46,7 +43,10 @@ pub fn Hint.think(edit self, effort: Size, now: Duration) {
       if not packing.leads_to_full_box(@board, plan) { panic("the search's plan doesn't work") }
       @verdict = :plan(plan)
     }
-    :impossible => @verdict = :dead_end
+    :impossible => {
+      proof packing.no_cover_is_hopeless(@search, @board)
+      @verdict = :dead_end
+    }
     :unfinished => if now >= deadline { @verdict = :out_of_time }
   }
 }

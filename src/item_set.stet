@@ -60,6 +60,11 @@ pub fn ItemSet.of(items: [Item]) -> ItemSet {
   set
 }
 
+pub proof fn same_items_are_equal(a: ItemSet, b: ItemSet) {
+  require every item: Item { a.has(item) == b.has(item) }
+  claim a == b
+}
+
 // Visits the items from the smallest up.
 pub inline fn ItemSet.for_each(self, visit: fn(Item)) {
   var rest = self

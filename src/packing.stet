@@ -2,9 +2,11 @@
 //
 // There's an item for each empty cell and for each loose block. An option is one way to set one
 // block down, and holds that block's item and those of its cells.
+part proofs/packing
+
 import ./block { Block, has_shape, is_reachable, lies_on }
-import ./board { Board, keeps_placed }
-import ./exact_cover { Search }
+import ./board { Board, is_finish_of, is_hopeless, keeps_placed }
+import ./exact_cover { Search, is_cover, is_disjoint }
 import ./item_set { Item, ItemSet }
 import ./space { Axis, Point, arrow, origin }
 
@@ -161,7 +163,21 @@ pub fn search_from(board: Board) -> Search {
 }
 
 pub spec fn is_search_from(search: Search, board: Board) -> Bool {
-  search.items == open_items(board) and search.options.value == all_options(board)
+  every item: Item { search.items.has(item) == is_open(board, item) }
+    and offers_all(search.options.value, board)
+}
+
+// If the problem has no cover, then no play fills the box.
+pub proof fn no_cover_is_hopeless(search: Search, board: Board) {
+  require is_search_from(search, board)
+  require every cover: List<ItemSet> { not is_cover(cover, search.items, search.options.value) }
+  claim is_hopeless(board)
+
+  prove every end: Board { not is_finish_of(end, board) } by {
+    if is_finish_of(end, board) {
+      finish_has_cover(search.items, search.options.value, board, end)
+    }
+  }
 }
 
 // Reads a cover that `search_from(board)` has found.

@@ -170,8 +170,17 @@ pub fn Block.is_inside(self, size: Point) -> Bool { @cells.all(cell => cell.is_i
 
 pub fn Block.overlaps(self, other: Block) -> Bool { @cells.any(cell => other.cells.has(cell)) }
 
+pub spec fn are_on_same_cells(a: Block, b: Block) -> Bool {
+  opaque
+  a.cells.size == b.cells.size and every cell: Point { a.cells.has(cell) == b.cells.has(cell) }
+}
+
 pub fn Block.has_cells_of(self, other: Block) -> Bool {
-  @cells.size == other.cells.size and @cells.all(cell => other.cells.has(cell))
+  claim result == are_on_same_cells(self, other)
+
+  @cells.size == other.cells.size
+    and @cells.all(cell => other.cells.has(cell))
+    and other.cells.all(cell => @cells.has(cell))
 }
 
 // Starting from `corner`, the shape covers just these cells.

@@ -1,5 +1,5 @@
 // The box and its blocks, with the moves that the player has. A block is known by its index.
-import ./block { Block, is_congruent, is_reachable }
+import ./block { Block, are_on_same_cells, is_congruent, is_reachable }
 import ./space { Axis, Point, Turn }
 
 pub type Board {
@@ -88,6 +88,8 @@ pub fn Board.loose(self) -> List<Size> {
     result.has(index) == (index < @blocks.size and not @placed.has(index))
   }
 
+  claim result.is_sorted()
+
   var loose = List<Size>()
   for index in 0..@blocks.size {
     if not @is_placed(index) { loose.push(index) }
@@ -170,6 +172,7 @@ pub fn Board.lift(edit self, index: Size) {
 pub fn Board.steer(edit self, index: Size, target: Block) -> Bool {
   require index < @blocks.size
   claim keeps_placed(old self, self) and @placed == old @placed
+  claim if result { are_on_same_cells(@blocks[index], target) }
 
   shape = target.shape()
   turns = @blocks[index].turns_to(shape) else return false

@@ -1,5 +1,5 @@
 // One puzzle as it's being played. This module knows nothing about keys or the screen.
-import ./block { Block }
+import ./block { Block, are_on_same_cells }
 import ./board { Board, is_hopeless, is_on_free_cells, keeps_placed, moves_nothing }
 import ./hint { Hint }
 import ./packing { Plan }
@@ -85,6 +85,10 @@ pub fn Game.set_down_or_lift(edit self) {
 // Picks the first loose block from the selected one on, going round.
 fn Game.pick_loose(edit self) {
   claim @board == old @board
+  claim @board.is_placed(old @selected) or @selected == old @selected
+  claim if @board.is_placed(@selected) {
+    every index in 0..@board.blocks.size { @board.is_placed(index) }
+  }
 
   loose = @board.loose()
   if (loose.first_where(index => index >= @selected) else loose.first()) is some(next) {
@@ -116,6 +120,13 @@ fn Game.lift(edit self, index: Size) {
 pub fn Game.ask_for_hint(edit self, now: Duration) {
   claim @board == old @board
 
+  // There's a hint for as long as any block is loose, and it's for the one in hand.
+  claim if any index in 0..@board.blocks.size { not @board.is_placed(index) } {
+    @hint is not none and @hinted == @selected
+  }
+
+  claim @board.is_placed(old @selected) or @selected == old @selected
+
   @pick_loose()
   if @board.is_placed(@selected) { return }
   @hinted = @selected
@@ -146,6 +157,14 @@ pub fn Game.suggestion(self) -> Suggestion? {
       and plan[suggested.index] == suggested.target
   }
 
+  // Setting the block down there leads to a full box that keeps what's set down now.
+  claim if result is some(suggested) {
+    packing.is_good_place(@board, suggested.index, suggested.target)
+  }
+
+  // A plan is never held back.
+  claim (result is not none) == (@hint?.verdict is some(:plan(_)))
+
   some(:plan(plan)) = @hint?.verdict else return none
   Suggestion { index: @hinted, target: plan[@hinted] }
 }
@@ -153,6 +172,10 @@ pub fn Game.suggestion(self) -> Suggestion? {
 // Turns and slides the hinted block to its place, and leaves the player to set it down.
 pub fn Game.follow_hint(edit self) {
   claim keeps_placed(old @board, @board) and @board.placed == old @board.placed
+
+  claim if (old self).suggestion() is some(suggested) {
+    @selected == suggested.index and are_on_same_cells(@board.blocks[@selected], suggested.target)
+  }
 
   suggested = @suggestion() else return
   @selected = suggested.index

@@ -4,7 +4,7 @@
 // block down, and holds that block's item and those of its cells.
 part proofs/packing
 
-import ./block { Block, has_shape, is_reachable, lies_on }
+import ./block { Block, are_on_same_cells, has_shape, is_reachable, lies_on }
 import ./board { Board, is_finish_of, is_hopeless, keeps_placed }
 import ./exact_cover { Search, is_cover, is_disjoint }
 import ./item_set { Item, ItemSet }
@@ -195,7 +195,7 @@ pub fn plan_from(board: Board, cover: [ItemSet]) -> Plan {
 pub fn played_out(board: Board, plan: Plan) -> Board? {
   claim if result is some(end) {
     keeps_placed(board, end) and plan.size == end.blocks.size and every index, target in plan {
-      end.placed.has(index) and end.blocks[index].has_cells_of(target)
+      end.placed.has(index) and are_on_same_cells(end.blocks[index], target)
     }
   }
 
@@ -203,7 +203,7 @@ pub fn played_out(board: Board, plan: Plan) -> Board? {
   var end = board
   for index, target in plan {
     invariant every done in 0..index {
-      end.placed.has(done) and end.blocks[done].has_cells_of(plan[done])
+      end.placed.has(done) and are_on_same_cells(end.blocks[done], plan[done])
     }
 
     if not end.steer(index, target) { return none }
@@ -213,6 +213,22 @@ pub fn played_out(board: Board, plan: Plan) -> Board? {
   end
 }
 
+// The board can be finished with this block on the cells of `target`.
+pub spec fn is_good_place(board: Board, index: Size, target: Block) -> Bool {
+  opaque
+  any end: Board {
+    is_finish_of(end, board)
+      and index < end.blocks.size
+      and are_on_same_cells(end.blocks[index], target)
+  }
+}
+
 pub fn leads_to_full_box(board: Board, plan: Plan) -> Bool {
+  claim if result {
+    not is_hopeless(board)
+      and plan.size == board.blocks.size
+      and every index, target in plan { is_good_place(board, index, target) }
+  }
+
   played_out(board, plan) is some(end) and end.is_full()
 }

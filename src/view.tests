@@ -301,3 +301,20 @@ test "after any keys, the screen agrees with a plain model" (number: u8, start: 
 
   for move in moves { player.press_beside(edit packed, move.typed()) }
 }
+
+test "from wherever a block is left, a hint's keys lead to the ◆ cells" (number: u8, moves: Moves) {
+  var player = Player()
+  _ = player.press("n".repeat(number % puzzles.all.size))
+  size = player.app.game().board.size
+  marked = cells_marked(player.wait_for_hint(), size, '◆')
+  _ = player.press("{right}{right}{down}{down}ddss")
+  for move in moves {
+    if move is :slide(_) | :turn(_) { _ = player.press(move.typed()) }
+  }
+
+  var screen = player.press("")
+  if keys_after(screen, "Turn it with ") is some(typed) { screen = player.press(typed) }
+  if keys_after(screen, "Slide it with ") is some(typed) { screen = player.press(typed) }
+  expect screen.contains("It's there now")
+  expect cells_marked(player.press(" A"), size, 'A') == marked
+}

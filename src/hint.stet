@@ -23,6 +23,7 @@ pub type Hint {
 // follows hints is led to one box, and never meets a search that runs out of time.
 pub fn Hint.new(board: Board, earlier: Plan?, now: Duration) -> Hint {
   claim result.board == board
+  claim result.verdict is :plan(_) or result.verdict == :searching(now + time_limit)
 
   verdict: Verdict = match earlier {
     some(plan) if packing.leads_to_full_box(board, plan) => :plan(plan)
@@ -35,6 +36,13 @@ pub fn Hint.new(board: Board, earlier: Plan?, now: Duration) -> Hint {
 // Takes the search a little further, if it's running.
 pub fn Hint.think(edit self, effort: Size, now: Duration) {
   claim @board == old @board
+
+  // A search is out of time only once its deadline has come, and never runs on after that.
+  claim match old @verdict {
+    :searching(until) if now < until => @verdict is :plan(_) | :dead_end or @verdict == old @verdict
+    :searching(_) => @verdict is not :searching(_)
+    else => @verdict == old @verdict
+  }
 
   :searching(deadline) = @verdict else return
   match @search.advance(effort) {
@@ -53,7 +61,9 @@ pub fn Hint.think(edit self, effort: Size, now: Duration) {
 
 // Lets a search that ran out of time carry on from where it stopped.
 pub fn Hint.allow_more_time(edit self, now: Duration) {
-  claim @board == old @board
+  claim @board == old @board and @search == old @search
+  claim @verdict
+    == if old @verdict is :out_of_time { :searching(now + time_limit) } else { old @verdict }
 
   if @verdict is :out_of_time { @verdict = :searching(now + time_limit) }
 }

@@ -27,6 +27,7 @@ pub type Board {
   }
   // No block is listed twice, so taking back the last one leaves all the others.
   claim @placed.all_distinct(index => index)
+  claim every method { moves_no_placed(old self, self) }
 
 pub type Refusal = sticks_out | overlaps
 
@@ -36,6 +37,13 @@ pub spec fn keeps_placed(before: Board, after: Board) -> Bool {
   after.size == before.size and after.dealt == before.dealt and every index in before.placed {
     after.placed.has(index) and after.blocks[index] == before.blocks[index]
   }
+}
+
+// Whatever was set down on `before` is in the same cells of the same box, though it may be lifted.
+pub spec fn moves_no_placed(before: Board, after: Board) -> Bool {
+  after.size == before.size
+    and after.dealt == before.dealt
+    and every index in before.placed { after.blocks[index] == before.blocks[index] }
 }
 
 // The boards differ at most in which blocks are set down.

@@ -1,6 +1,8 @@
 // One puzzle as it's being played. This module knows nothing about keys or the screen.
 import ./block { Block, are_on_same_cells }
-import ./board { Board, is_hopeless, is_on_free_cells, keeps_placed, moves_nothing }
+import ./board {
+  Board, is_hopeless, is_on_free_cells, keeps_placed, moves_no_placed, moves_nothing,
+}
 import ./hint { Hint }
 import ./packing { Plan }
 import ./space { Axis, Turn }
@@ -24,6 +26,9 @@ pub type Game {
   claim if @hint is not none {
     @hinted < @board.blocks.size and not @board.is_placed(@hinted)
   }
+  // Blocks never move by themselves, and only Space and u change which ones are down.
+  claim every method { moves_no_placed(old @board, @board) }
+  claim every pub method except [set_down_or_lift, take_back] { @board.placed == old @board.placed }
 
 // Where one block should go.
 pub data Suggestion { index: Size, target: Block }

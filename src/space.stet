@@ -120,6 +120,21 @@ pub spec fn signed_volume(a: Arrow, b: Arrow, c: Arrow, d: Arrow) -> Int {
     + (a.z * b.w - a.w * b.z) * (c.x * d.y - c.y * d.x)
 }
 
+// The claims about mirrors would hold of a `signed_volume` that was always 0, so this shows that it
+// does notice one.
+pub proof fn mirror_changes_handedness(a: Arrow, b: Arrow, c: Arrow, d: Arrow) {
+  claim signed_volume(mirrored(a), mirrored(b), mirrored(c), mirrored(d))
+    == -signed_volume(a, b, c, d)
+  claim signed_volume(
+    Arrow { x: 1, y: 0, z: 0, w: 0 },
+    Arrow { x: 0, y: 1, z: 0, w: 0 },
+    Arrow { x: 0, y: 0, z: 1, w: 0 },
+    Arrow { x: 0, y: 0, z: 0, w: 1 },
+  ) == 1
+}
+
+spec fn mirrored(a: Arrow) -> Arrow { Arrow { ..a, x: -a.x } }
+
 pub spec fn turned_arrow(a: Arrow, turn: Turn) -> Arrow {
   opaque
   match (turn.plane, turn.is_backward) {

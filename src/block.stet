@@ -67,12 +67,6 @@ pub spec fn is_reachable(a: Block, b: Block) -> Bool {
   any turns in orientations.all.turn_lists { is_oriented(a, b, orientation_after(turns)) }
 }
 
-pub proof fn starts_reachable(block: Block) {
-  claim is_reachable(block, block)
-  prove orientations.all.turn_lists[0].is_empty()
-  prove is_oriented(block, block, orientation_after(orientations.all.turn_lists[0]))
-}
-
 pub fn Block.moved(self, step: Point) -> Block {
   claim is_congruent(self, result)
   claim every start: Block {
@@ -210,12 +204,7 @@ fn Block.after_turns(self, turns: [Turn]) -> Block {
   claim is_oriented(self, result, orientation_after(turns))
 
   var block = self
-  for at, turn in turns {
-    invariant is_oriented(self, block, orientation_after(turns[..at]))
-
-    block = block.turned(turn)
-  }
-
+  for turn in turns { block = block.turned(turn) }
   block
 }
 
@@ -260,18 +249,6 @@ proof fn slides_keep_shape(a: Block, b: Block, shape: [Point]) {
   }
 
   claim has_shape(b, shape)
-
-  prove every axis: Axis {
-    a.corner().along(axis) - a.cells[0].along(axis)
-      == b.corner().along(axis) - b.cells[0].along(axis)
-  }
-
-  prove arrow(a.corner(), a.cells[0]) == arrow(b.corner(), b.cells[0]) by {
-    prove every axis in [Axis.x, :y, :z, :w] {
-      a.corner().along(axis) - a.cells[0].along(axis)
-        == b.corner().along(axis) - b.cells[0].along(axis)
-    }
-  }
 
   prove every i in 0..a.cells.size {
     arrow(a.corner(), a.cells[i]) == arrow(b.corner(), b.cells[i])

@@ -26,7 +26,6 @@ fn find_all() -> Orientations {
 
     for at, turn in space.all_turns {
       invariant are_routes_to(lists, reached) and lists[0].is_empty() and next < reached.size
-      invariant are_expanded(reached, next)
       invariant every done in space.all_turns[..at] { has_turned(reached, reached[next], done) }
 
       turned = reached[next].turned(turn)

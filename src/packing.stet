@@ -114,10 +114,6 @@ fn options_in_shape(size: Point, index: Size, shape: [Point]) -> List<ItemSet> {
     prove every axis: Axis {
       0 <= block.corner().along(axis) <= size.along(axis) - extent.along(axis)
     }
-
-    prove every axis in [Axis.x, :y, :z, :w] {
-      0 <= block.corner().along(axis) <= size.along(axis) - extent.along(axis)
-    }
   }
 
   corners.map(corner => option_at(size, index, shape, corner))
@@ -202,6 +198,7 @@ pub fn played_out(board: Board, plan: Plan) -> Board? {
   if plan.size != board.blocks.size { return none }
   var end = board
   for index, target in plan {
+    // The blocks that have had their turn stay where the plan has them.
     invariant every done in 0..index {
       end.placed.has(done) and are_on_same_cells(end.blocks[done], plan[done])
     }

@@ -48,6 +48,7 @@ pub fn cells_in(size: Point) -> List<Point> {
   var cells = List<Point>()
   for w in 0..size.w {
     for z in 0..size.z {
+      // The earlier slices are listed in full.
       invariant lists_up_to(cells, size, Point(0, 0, z, w))
 
       for y in 0..size.y {

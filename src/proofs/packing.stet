@@ -37,7 +37,7 @@ proof fn finish_has_cover(items: ItemSet, options: List<ItemSet>, board: Board, 
     }
   }
 
-  // Naming the cover saves the prover a long search for one.
+  // So these options are the cover that was claimed.
   prove is_cover(cover, items, options)
 }
 

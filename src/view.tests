@@ -68,6 +68,16 @@ test "a placed block can be lifted or taken back" {
   expect screen_after("{first_solution}uu").contains("B fits here.")
 }
 
+test "the tray shows just the placed blocks as solid" {
+  var player = Player()
+  _ = player.press(" {right} ")
+  edit app = player.app
+  frame = player.session.render((edit provider) => with ui.View = edit provider { show(edit app) })
+  tray_runs = frame.runs().first_where(runs => runs.any(run => run.text.contains("Blocks")))
+    else panic("there's no tray")
+  expect tray_runs.filter(run => run.style.reverse).map(run => run.text) == [" A ", " B "]
+}
+
 test "a block that sticks out isn't set down" {
   expect screen_after("3 ").contains("A sticks out of the box along w.")
 }
@@ -186,8 +196,9 @@ test "a dead end is reported until a block comes out" {
 test "filling the last box says that all are done" {
   set_time_limit(120s)
   var player = Player()
-  for _ in puzzles.all {
-    expect not player.press("n").contains("Well packed!")
+  for solved_count in 0..puzzles.all.size {
+    screen = player.press("n")
+    expect not screen.contains("Well packed!") and screen.count("●") == solved_count
     for _ in player.app.puzzle().scramble {
       _ = player.wait_for_hint()
       _ = player.press("f ")
@@ -208,6 +219,20 @@ test "a search that runs out of time admits it, and can be given more" {
     screen = player.wait_for_hint(frame_time: 2s)
     expect screen.contains("The search ran out of time")
     expect not screen.contains("come out") and not screen.contains("◆")
+  }
+}
+
+test "a search has five seconds from each press of h, however long the game has been open" {
+  var player = Player()
+  _ = player.press(hard_position)
+  for _ in 0..2 {
+    player.session.advance(1m)
+    _ = player.press("h")
+    player.session.advance(4990ms)
+    screen = player.press("")
+    expect screen.contains("Searching") and not screen.contains("come out")
+    player.session.advance(10ms)
+    expect player.press("").contains("The search ran out of time")
   }
 }
 
@@ -241,7 +266,7 @@ fn filler_of(packed: Packed, cell: Point) -> Size? {
 
 fn packed_after(packed: Packed, typed: Str, before: Game) -> Packed {
   if typed == "u" { return copy packed.first_items(max(packed.size - 1, 0)) }
-  if typed != " " { return packed }
+  if typed is not " " | "\r" { return packed }
   others = packed.filter(((index, _)) => index != before.selected)
   if others.size < packed.size { return others }
   held = before.board.blocks[before.selected].cells
@@ -273,7 +298,17 @@ fn Player.press_beside(edit self, edit packed: Packed, typed: Str) {
   expect game.suggestion()?.target.cells.all(cell => filler_of(packed, cell) is none) else true
 }
 
-type Move = slide(u8) | turn(u8) | pick(u8) | space | take_back | ask | follow | visit_another
+type Move =
+  | slide(u8)
+  | turn(u8)
+  | pick(u8)
+  | space
+  | enter
+  | take_back
+  | ask
+  | follow
+  | visit_another
+
 type Moves = List<Move> where it.size <= 16
 
 fn Move.typed(self) -> Text {
@@ -282,6 +317,7 @@ fn Move.typed(self) -> Text {
     :turn(choice) => "{"123456!@#$%^".char_list()[choice % 12]}"
     :pick(choice) => "{letter(choice % 14)}"
     :space => " "
+    :enter => "\r"
     :take_back => "u"
     :ask => "h"
     :follow => "f"
@@ -300,6 +336,25 @@ test "after any keys, the screen agrees with a plain model" (number: u8, start: 
   }
 
   for move in moves { player.press_beside(edit packed, move.typed()) }
+}
+
+test "each block of a full box is lifted and put back, and then all are taken back" {
+  set_time_limit(120s)
+  var player = Player(), packed: Packed = []
+  _ = player.press("n".repeat(each(0..puzzles.all.size)))
+  key = each(" ", "\r")
+  count = player.app.puzzle().scramble.size
+  for _ in 0..count {
+    for typed in ["h", "f", key] { player.press_beside(edit packed, typed) }
+  }
+
+  for index in reverse 0..count {
+    for typed in ["{letter(index)}", "d", "1", key, key] { player.press_beside(edit packed, typed) }
+  }
+
+  expect packed.size == count
+  for _ in 0..=count { player.press_beside(edit packed, "u") }
+  expect packed.is_empty()
 }
 
 test "from wherever a block is left, a hint's keys lead to the ◆ cells" (number: u8, moves: Moves) {

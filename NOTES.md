@@ -11,7 +11,7 @@
 1. Every puzzle can be finished with the slides and turns that I have.
 2. A slide or a turn never bends a block or makes it into its mirror image.
 3. Blocks that I've set down never overlap, stick out of the box or move by themselves, and I win
-   only when the box is full.
+   only when the box is full. They come up only one at a time, when I lift one or take it back.
 4. A hint is a place that I can reach, and it leads to a full box that keeps what I've set down.
 5. I'm told that something has to come out only if that's true. A search that runs out of time says
    just that.

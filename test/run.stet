@@ -64,7 +64,7 @@ fn main() {
   terminal.add(" ".bytes)
   wait_for(terminal, edit screen, "B overlaps A.")
 
-  // These three blocks in the last puzzle are a dead end, which takes some 15 seconds to find out.
+  // These three blocks in the last puzzle are a dead end, which has taken 15 to 70 s to find.
   terminal.add("pB4ds D N5d ".bytes)
   wait_for(terminal, edit screen, "12. Eighty-One")
   run_out_of_time(terminal, edit screen)

@@ -208,6 +208,14 @@ test "filling the last box says that all are done" {
   expect player.press("hf").contains("Well packed!")
 }
 
+test "a hint arrives in time, even where the search's first choice leads nowhere" {
+  set_time_limit(120s)
+  var player = Player()
+  expect player.press("pB115${up}dw B").contains("B is set down.")
+  screen = player.wait_for_hint(frame_time: 10ms)  // This is about how long a real frame takes.
+  expect screen.contains("Hint: C goes on the ◆ cells.")
+}
+
 // Three blocks in the largest box, from which the search takes well over its time limit.
 const hard_position = "pB4ds D N5d "
 

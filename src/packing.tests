@@ -1,3 +1,4 @@
+import random
 import ./puzzles
 
 // A plain model of the rules, which shares no code with the search. It makes rotations from their
@@ -81,6 +82,11 @@ fn nearly_solved(puzzle: puzzles.Puzzle, loose_count: Size) -> Board {
   board
 }
 
+fn set_down_on(edit board: Board, index: Size, cells: [Cell]) {
+  expect board.steer(index, Block(cells.map(cell => Point(cell[0], cell[1], cell[2], cell[3]))))
+  board.set_down(index)
+}
+
 test "the search is offered just the placements that the model has" {
   set_time_limit(120s)
   board = each(puzzles.all).deal()
@@ -137,9 +143,7 @@ test "after any placements, the search and the model agree" (number: u8, choices
     free = free_cells(board)
     placements = model_placements(board.blocks[index], free)
     if placements.is_empty() { break }
-    cells = placements[choice / 4 % placements.size].map(at => free[at])
-    expect board.steer(index, Block(cells.map(cell => Point(cell[0], cell[1], cell[2], cell[3]))))
-    board.set_down(index)
+    set_down_on(edit board, index, placements[choice / 4 % placements.size].map(at => free[at]))
 
     found = solved(board)
     expect (found is not none) == model_can_finish(board)
@@ -176,4 +180,27 @@ test "every empty box is solved within a million options" {
   var search = search_from(board)
   expect search.advance(1_000_000) is :found(cover)
     and leads_to_full_box(board, plan_from(board, cover))
+}
+
+// A hint's five seconds are about 200 million options, so this leaves room for a slower machine.
+const quick_effort = 50_000_000
+
+// A search that strays does so in only a few positions, so each block is tried in many places.
+test "wherever the first block is set down, the search soon has an answer" {
+  set_time_limit(120s)
+  empty = each(puzzles.all).deal()
+  index = Size(each(0..empty.blocks.size))
+  free = free_cells(empty)
+  placements = model_placements(empty.blocks[index], free)
+  var rng = random.new(u64(index))
+  for _ in 0..20 {
+    var board = copy empty
+    set_down_on(edit board, index, placements[rng.below(placements.size)].map(at => free[at]))
+    var search = search_from(board)
+    match search.advance(quick_effort) {
+      :found(cover) => expect leads_to_full_box(board, plan_from(board, cover))
+      :impossible => {}  // It's proved that this is true whenever it's said.
+      :unfinished => panic("no answer with {puzzles.letter(index)} on {board.blocks[index].cells}")
+    }
+  }
 }

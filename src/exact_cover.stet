@@ -8,10 +8,17 @@ pub type Outcome = found(List<ItemSet>) | impossible | unfinished
 // `candidates` is shared with the branch's siblings, so it also has options that no longer fit.
 type Branch { chosen: List<ItemSet>, open: ItemSet, candidates: Frozen<List<ItemSet>> }
 
+// How many options the search looks at before it first changes course.
+const first_patience = 1_000_000
+
 pub type Search {
   pub readonly items: ItemSet,
   pub readonly options: Frozen<List<ItemSet>>,
   pending: List<Branch>,
+  // How many options it has looked at in all.
+  spent: Int = 0,
+  // It changes course once `spent` reaches this.
+  next_change: Int = first_patience,
 }
   // No cover is ever ruled out.
   claim every cover: List<ItemSet> {
@@ -68,15 +75,24 @@ pub fn Search.advance(edit self, effort: Size) -> Outcome {
     every cover: List<ItemSet> { not is_cover(cover, @items, @options.value) }
   }
 
-  var spent = 0
+  pause_at = @spent + effort
   while @pending.last() is some(branch) {
     if branch.open.first() is none { return :found(branch.chosen) }
-    if spent >= effort { return :unfinished }
-    spent += 1 + branch.candidates.value.size
-    @split_last()
+    if @spent >= pause_at { return :unfinished }
+    if @spent >= @next_change { @change_course() } else { @split_last() }
   }
 
   :impossible
+}
+
+// One bad early choice can take minutes to rule out, when nearly any other would soon lead to a
+// cover. So this turns to the earliest choice that hasn't been tried. The rest only wait, so no
+// work is lost or done twice. Each try is longer than the last, so that few are ever left waiting.
+fn Search.change_course(edit self) {
+  claim @items == old @items and @options == old @options
+
+  @pending.sort_by(branch => -branch.chosen.size)
+  @next_change = @spent + first_patience + @spent / 4
 }
 
 fn Search.split_last(edit self) {
@@ -84,6 +100,7 @@ fn Search.split_last(edit self) {
   claim @items == old @items and @options == old @options
 
   last = @pending.size - 1
+  @spent += 1 + @pending[last].candidates.value.size
   next = children(@pending[last])
   @pending.truncate(last)
   @pending.append(next)

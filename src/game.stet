@@ -3,7 +3,7 @@ import ./block { Block, are_on_same_cells }
 import ./board {
   Board, is_hopeless, is_on_free_cells, keeps_placed, moves_no_placed, moves_nothing,
 }
-import ./hint { Hint }
+import ./hint { Hint, carries_on, keeps_to_deadline }
 import ./packing { Plan }
 import ./space { Axis, Turn }
 
@@ -29,6 +29,10 @@ pub type Game {
   // Blocks never move by themselves, and only Space and u change which ones are down.
   claim every method { moves_no_placed(old @board, @board) }
   claim every pub method except [set_down_or_lift, take_back] { @board.placed == old @board.placed }
+  // Picking and moving blocks leaves a hint and its search alone.
+  claim every pub method except [set_down_or_lift, take_back, ask_for_hint, think] {
+    @hint == old @hint
+  }
 
 // Where one block should go.
 pub data Suggestion { index: Size, target: Block }
@@ -132,6 +136,9 @@ pub fn Game.ask_for_hint(edit self, now: Duration) {
 
   claim @board.is_placed(old @selected) or @selected == old @selected
 
+  // Asking again never starts the search over.
+  claim if old @hint is some(before) { @hint is some(after) and carries_on(before, after, now) }
+
   @pick_loose()
   if @board.is_placed(@selected) { return }
   @hinted = @selected
@@ -146,6 +153,9 @@ pub fn Game.is_thinking(self) -> Bool { @hint?.verdict is some(:searching(_)) }
 
 pub fn Game.think(edit self, effort: Size, now: Duration) {
   claim @board == old @board
+  claim if old @hint is some(before) {
+    @hint is some(after) and keeps_to_deadline(before.verdict, after.verdict, now)
+  }
 
   edit asked = @hint else return
   asked.think(effort, now)

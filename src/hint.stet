@@ -11,7 +11,7 @@ pub type Hint {
   // The position that the hint is about.
   pub readonly board: Board,
   pub readonly verdict: Verdict,
-  search: Search,
+  pub readonly search: Search,
 }
   claim packing.is_search_from(@search, @board)
   // A plan can be followed to a full box that keeps what's placed.
@@ -33,16 +33,19 @@ pub fn Hint.new(board: Board, earlier: Plan?, now: Duration) -> Hint {
   Hint { board, verdict, search: packing.search_from(board) }
 }
 
+// A search is out of time only once its deadline has come, and never runs on after that.
+pub spec fn keeps_to_deadline(before: Verdict, after: Verdict, now: Duration) -> Bool {
+  match before {
+    :searching(until) if now < until => after is :plan(_) | :dead_end or after == before
+    :searching(_) => after is not :searching(_)
+    else => after == before
+  }
+}
+
 // Takes the search a little further, if it's running.
 pub fn Hint.think(edit self, effort: Size, now: Duration) {
   claim @board == old @board
-
-  // A search is out of time only once its deadline has come, and never runs on after that.
-  claim match old @verdict {
-    :searching(until) if now < until => @verdict is :plan(_) | :dead_end or @verdict == old @verdict
-    :searching(_) => @verdict is not :searching(_)
-    else => @verdict == old @verdict
-  }
+  claim keeps_to_deadline(old @verdict, @verdict, now)
 
   :searching(deadline) = @verdict else return
   match @search.advance(effort) {
@@ -59,11 +62,17 @@ pub fn Hint.think(edit self, effort: Size, now: Duration) {
   }
 }
 
+// The search has all of its work still, and a new deadline if it had run out of time.
+pub spec fn carries_on(before: Hint, after: Hint, now: Duration) -> Bool {
+  after.board == before.board
+    and after.search == before.search
+    and after.verdict
+      == if before.verdict is :out_of_time { :searching(now + time_limit) } else { before.verdict }
+}
+
 // Lets a search that ran out of time carry on from where it stopped.
 pub fn Hint.allow_more_time(edit self, now: Duration) {
-  claim @board == old @board and @search == old @search
-  claim @verdict
-    == if old @verdict is :out_of_time { :searching(now + time_limit) } else { old @verdict }
+  claim carries_on(old self, self, now)
 
   if @verdict is :out_of_time { @verdict = :searching(now + time_limit) }
 }

@@ -46,6 +46,12 @@ pub spec fn moves_no_placed(before: Board, after: Board) -> Bool {
     and every index in before.placed { after.blocks[index] == before.blocks[index] }
 }
 
+// Every block but this one is where it was.
+pub spec fn moves_only(before: Board, after: Board, index: Size) -> Bool {
+  after.blocks.size == before.blocks.size
+    and every other, block in before.blocks { other == index or after.blocks[other] == block }
+}
+
 // The boards differ at most in which blocks are set down.
 pub spec fn moves_nothing(before: Board, after: Board) -> Bool {
   after.size == before.size and after.dealt == before.dealt and after.blocks == before.blocks
@@ -126,6 +132,7 @@ pub fn Board.is_full(self) -> Bool {
 pub fn Board.slide(edit self, index: Size, axis: Axis, is_backward: Bool) {
   require index < @blocks.size
   claim keeps_placed(old self, self) and @placed == old @placed
+  claim moves_only(old self, self, index)
 
   if @is_placed(index) { return }
   step = axis.step(if is_backward { -1 } else { 1 })
@@ -136,6 +143,7 @@ pub fn Board.slide(edit self, index: Size, axis: Axis, is_backward: Bool) {
 pub fn Board.turn(edit self, index: Size, turn: Turn) {
   require index < @blocks.size
   claim keeps_placed(old self, self) and @placed == old @placed
+  claim moves_only(old self, self, index)
 
   if @is_placed(index) { return }
   @blocks[index] = @blocks[index].turned(turn).nudged_into(@size)
@@ -180,6 +188,7 @@ pub fn Board.lift(edit self, index: Size) {
 pub fn Board.steer(edit self, index: Size, target: Block) -> Bool {
   require index < @blocks.size
   claim keeps_placed(old self, self) and @placed == old @placed
+  claim moves_only(old self, self, index)
   claim if result { are_on_same_cells(@blocks[index], target) }
 
   shape = target.shape()

@@ -1,7 +1,7 @@
 // One puzzle as it's being played. This module knows nothing about keys or the screen.
 import ./block { Block, are_on_same_cells }
 import ./board {
-  Board, is_hopeless, is_on_free_cells, keeps_placed, moves_no_placed, moves_nothing,
+  Board, is_hopeless, is_on_free_cells, keeps_placed, moves_no_placed, moves_nothing, moves_only,
 }
 import ./hint { Hint, carries_on, keeps_to_deadline }
 import ./packing { Plan }
@@ -59,12 +59,14 @@ pub fn Game.pick_next(edit self, is_backward: Bool) {
 
 pub fn Game.slide(edit self, axis: Axis, is_backward: Bool) {
   claim keeps_placed(old @board, @board) and @board.placed == old @board.placed
+  claim moves_only(old @board, @board, old @selected)
 
   @board.slide(@selected, axis, is_backward)
 }
 
 pub fn Game.turn(edit self, turn: Turn) {
   claim keeps_placed(old @board, @board) and @board.placed == old @board.placed
+  claim moves_only(old @board, @board, old @selected)
 
   @board.turn(@selected, turn)
 }
@@ -187,6 +189,7 @@ pub fn Game.suggestion(self) -> Suggestion? {
 // Turns and slides the hinted block to its place, and leaves the player to set it down.
 pub fn Game.follow_hint(edit self) {
   claim keeps_placed(old @board, @board) and @board.placed == old @board.placed
+  claim moves_only(old @board, @board, @selected)
 
   claim if (old self).suggestion() is some(suggested) {
     @selected == suggested.index and are_on_same_cells(@board.blocks[@selected], suggested.target)

@@ -4,12 +4,21 @@
 - The spec doesn't say what a turn does when the block would no longer fit in the box. Here a turn is
   never refused, since that could put some orientations out of reach. The block is nudged back
   inside, and if it's too long for that, it sticks out and can't be set down.
-- The spec gives no time limit for a hint. Here it's five seconds for each press of the hint key.
-- The spec doesn't ask for saved progress, so nothing is kept after quitting.
+- The spec gives no time limit for a hint. Here it's five seconds from the press of h that starts or
+  resumes a search, and a press while it's running adds nothing.
+- Should a hint recognize more dead ends in Eighty-One? With two or three blocks down at random, 2
+  to 3% of searches run out of time, and some do so for minutes on end. Nearly all are dead ends,
+  which counting the corners, edges and faces that the loose blocks can fill would show at once.
+- Should a search pause while another puzzle is open? Here it does no work but its time counts, so
+  on return even an easy one may say that it ran out of time. Pressing h then resumes it.
+- The spec doesn't ask for saved progress, so nothing is kept after quitting. Should q ask first?
+  It quits at once, and it's next to 1, 2, w, a and Tab.
+- The backward turns are ! @ # $ % ^, which the help calls Shift and a digit. That's true of a US
+  keyboard, but Shift-2 and Shift-3 do nothing on a British one. Should they have other keys?
 
 ## Rules that must always hold
 1. Every puzzle can be finished with the slides and turns that I have.
-2. A slide or a turn never bends a block or makes it into its mirror image.
+2. A slide or a turn never bends a block or makes it into its four-dimensional mirror image.
 3. Blocks that I've set down never overlap, stick out of the box or move by themselves, and I win
    only when the box is full. They come up only one at a time, when I lift one or take it back.
 4. A hint is a place that I can reach, and it leads to a full box that keeps what I've set down.
@@ -25,6 +34,6 @@
 - A hint is for the block in hand, or for the next loose one if that's placed. It stays while blocks
   hover, and goes as soon as one is set down or lifted.
 - The last plan that a hint found is used again for as long as it still works, with no new search.
-- Keys work while a search runs. Its five seconds go on counting if the player opens another puzzle.
+- Keys work while a search runs.
 - Every puzzle is open from the start, and each is kept as it was left until the program ends.
 - Quitting exits with 0, Ctrl-C with 130, and having no terminal with 1.

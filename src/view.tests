@@ -230,7 +230,7 @@ test "a search that runs out of time admits it, and can be given more" {
   }
 }
 
-test "a search has five seconds from each press of h, however long the game has been open" {
+test "a search has five seconds each time h sets it going, however long the game has been open" {
   var player = Player()
   _ = player.press(hard_position)
   for _ in 0..2 {

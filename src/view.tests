@@ -109,14 +109,16 @@ test "the help page keeps keys from the game until it's closed" {
   expect player.app == App.new()
 }
 
+// Lets this much time pass in a single frame, and returns the text on the screen.
+fn Player.wait(edit self, time: Duration) -> Text {
+  @session.advance(time)
+  @press("")
+}
+
 // Asks for a hint, and returns the screen once the search has stopped.
 fn Player.wait_for_hint(edit self, frame_time: Duration = 1ms) -> Text {
   var screen = @press("h")
-  while screen.contains("Searching") {
-    @session.advance(frame_time)
-    screen = @press("")
-  }
-
+  while screen.contains("Searching") { screen = @wait(frame_time) }
   screen
 }
 
@@ -242,6 +244,33 @@ test "a search has five seconds each time h sets it going, however long the game
     player.session.advance(10ms)
     expect player.press("").contains("The search ran out of time")
   }
+}
+
+test "a search that's left at once gives its hint on return" {
+  var player = Player()
+  _ = player.press("phn")
+  _ = player.wait(6s)
+  var screen = player.press("p")
+  while screen.contains("Searching") { screen = player.wait(10ms) }
+  expect screen.contains("Hint: A goes on the ◆ cells.")
+}
+
+test "a search's five seconds count only while its puzzle is open" {
+  var player = Player()
+  _ = player.press("{hard_position}h")
+  for stay in [1s, 2s] {
+    _ = player.wait(stay)
+    _ = player.press("n")
+    _ = player.wait(1m)
+    expect player.press("p").contains("Searching")
+  }
+
+  expect player.wait(1.5s).contains("Searching")
+  expect player.wait(1s).contains("The search ran out of time")
+  expect player.press("np").contains("The search ran out of time")
+  expect player.press("h").contains("Searching")
+  expect player.wait(4990ms).contains("Searching")
+  expect player.wait(10ms).contains("The search ran out of time")
 }
 
 test "keys work during a search, and changing the box ends it" {

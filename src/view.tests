@@ -8,7 +8,7 @@ const right = "\x1b[C"
 const left = "\x1b[D"
 const first_solution = " {right} d "
 
-type Player { app: App, session: ui.Session }
+type Player { app: App, session: ui.Session, effort: Size = effort_per_frame }
 
 fn Player.new(size: (Int, Int) = (80, 24)) -> Player {
   Player { app: App.new(), session: ui.Session.new(size) }
@@ -18,7 +18,8 @@ fn Player.new(size: (Int, Int) = (80, 24)) -> Player {
 fn Player.press(edit self, typed: Str) -> Text {
   @session.send_keys(typed)
   edit app = @app
-  @session.render((edit provider) => with ui.View = edit provider { show(edit app) }).text()
+  effort = @effort
+  @session.render((edit provider) => with ui.View = edit provider { show(edit app, effort) }).text()
 }
 
 fn screen_after(typed: Str) -> Text {
@@ -271,6 +272,48 @@ test "a search's five seconds count only while its puzzle is open" {
   expect player.press("h").contains("Searching")
   expect player.wait(4990ms).contains("Searching")
   expect player.wait(10ms).contains("The search ran out of time")
+}
+
+type Errand = ask | next | previous | there_and_back | wait(u8) | read_help(u8)
+type Errands = List<Errand> where it.size <= 30
+
+test "each search has just five seconds with its own puzzle open" (errands: Errands) {
+  var player = Player { ..Player(), effort: 0 }  // With no effort, no search can finish.
+  _ = player.press("hnh")
+  var open = 1, time_left = Map.of_pairs([(0, 5s), (1, 5s)])
+  for errand in errands {
+    var stay = 250ms
+    match errand {
+      :ask => {
+        _ = player.press("h")
+        if (time_left.get(open) else 0s) <= 0s { time_left[open] = 5s }
+      }
+      :next | :previous => {
+        _ = player.press(if errand is :next { "n" } else { "p" })
+        open = (open + if errand is :next { 1 } else { -1 }).floor_mod(puzzles.all.size)
+      }
+      :there_and_back => _ = player.press("np")
+      :wait(count) => stay *= 1 + count % 24
+      :read_help(count) => {
+        _ = player.press("?")
+        stay *= 1 + count % 24
+      }
+    }
+
+    var screen = player.wait(stay)
+    if errand is :read_help(_) { screen = player.press("?") }
+    if edit time_left.get(open) is some(time) { time -= stay }
+    expect screen.contains("Searching") == (time_left.get(open) is some(time) and time > 0s)
+    expect screen.contains("out of time") == (time_left.get(open) is some(time) and time <= 0s)
+  }
+
+  // Each search that's still running stops on the very millisecond that the model says.
+  for index, time in time_left {
+    _ = player.press("p".repeat((open - index).floor_mod(puzzles.all.size)))
+    open = index
+    if time > 0s { expect player.wait(time - 1ms).contains("Searching") }
+    expect player.wait(1ms).contains("out of time")
+  }
 }
 
 test "keys work during a search, and changing the box ends it" {

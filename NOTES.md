@@ -9,8 +9,6 @@
 - Should a hint recognize more dead ends in Eighty-One? With two or three blocks down at random, 2
   to 3% of searches run out of time, and some do so for minutes on end. Nearly all are dead ends,
   which counting the corners, edges and faces that the loose blocks can fill would show at once.
-- Should a search pause while another puzzle is open? Here it does no work but its time counts, so
-  on return even an easy one may say that it ran out of time. Pressing h then resumes it.
 - The spec doesn't ask for saved progress, so nothing is kept after quitting. Should q ask first?
   It quits at once, and it's next to 1, 2, w, a and Tab.
 - The backward turns are ! @ # $ % ^, which the help calls Shift and a digit. That's true of a US
@@ -25,6 +23,7 @@
 5. I'm told that something has to come out only if that's true. A search that runs out of time says
    just that.
 6. The hint on the screen is about the box as it is now.
+7. I'm told that a search ran out of time only after it has had five seconds with its puzzle open.
 
 ## Other rules
 - A block turns about its most central cell. The part that sticks out of the box is drawn outside
@@ -34,6 +33,6 @@
 - A hint is for the block in hand, or for the next loose one if that's placed. It stays while blocks
   hover, and goes as soon as one is set down or lifted.
 - The last plan that a hint found is used again for as long as it still works, with no new search.
-- Keys work while a search runs.
+- Keys work while a search runs. It goes on behind the help page, and its time counts.
 - Every puzzle is open from the start, and each is kept as it was left until the program ends.
 - Quitting exits with 0, Ctrl-C with 130, and having no terminal with 1.

@@ -1,22 +1,65 @@
 // Every puzzle's game, so that the player can leave one and come back to it.
 import ./game { Game }
+import ./hint { carries_on, keeps_to_deadline }
 import ./puzzles { Puzzle }
 
-pub type App { games: List<Game>, pub readonly current: Size = 0, pub shows_help: Bool = false }
+pub type App {
+  games: List<Game>,
+  pub readonly current: Size = 0,
+  // When the current puzzle was opened, and how long each one had been open before that.
+  opened_at: Duration = 0s,
+  earlier_time: List<Duration>,
+  pub shows_help: Bool = false,
+}
+  claim @current < @games.size and @earlier_time.size == @games.size
+  // Only opening another puzzle stops or starts a clock.
+  claim every method except [open_next, game] {
+    @current == old @current and @opened_at == old @opened_at and @earlier_time == old @earlier_time
+  }
 
 pub fn App.new() -> App {
-  App { games: puzzles.all.map(puzzle => Game(puzzle.deal())) }
+  games = puzzles.all.map(puzzle => Game(puzzle.deal()))
+  App { earlier_time: List.filled(games.size, 0s), games }
 }
 
 pub fn App.puzzle(self) -> read Puzzle { puzzles.all[@current] }
 
 pub fn App.game(self) -> edit Game { @games[@current] }
 
-pub fn App.open_next(edit self, is_backward: Bool) {
+// Each puzzle has its own clock, which runs only while it's open. Its searches are timed by that.
+fn App.time_open(self, index: Size, now: Duration) -> Duration {
+  require index < @games.size
+
+  @earlier_time[index] + if index == @current { now - @opened_at } else { 0s }
+}
+
+pub fn App.open_next(edit self, is_backward: Bool, now: Duration) {
   claim @games == old @games
 
+  // Leaving a puzzle, or coming back to it, neither costs time nor adds any.
+  claim every index in 0..@games.size { @time_open(index, now) == (old self).time_open(index, now) }
+
+  @earlier_time[@current] = @time_open(@current, now)
+  @opened_at = now
   step = if is_backward { -1 } else { 1 }
   @current = (@current + step).floor_mod(@games.size)
+}
+
+pub fn App.ask_for_hint(edit self, now: Duration) {
+  claim if (old self).game().hint is some(before) {
+    @game().hint is some(after) and carries_on(before, after, @time_open(@current, now))
+  }
+
+  @game().ask_for_hint(@time_open(@current, now))
+}
+
+pub fn App.think(edit self, effort: Size, now: Duration) {
+  claim if (old self).game().hint is some(before) {
+    @game().hint is some(after)
+      and keeps_to_deadline(before.verdict, after.verdict, @time_open(@current, now))
+  }
+
+  @game().think(effort, @time_open(@current, now))
 }
 
 // Whether each puzzle's box is full.

@@ -23,8 +23,9 @@ pub table turn_key(plane: Plane, is_backward: Bool) -> Char {
 
 pub fn handle(edit app: App) {
   play(edit app.game())
-  if ui.is_pressed(:char('n')) { app.open_next(is_backward: false) }
-  if ui.is_pressed(:char('p')) { app.open_next(is_backward: true) }
+  if ui.is_pressed(:char('h')) { app.ask_for_hint(ui.elapsed()) }
+  if ui.is_pressed(:char('n')) { app.open_next(is_backward: false, now: ui.elapsed()) }
+  if ui.is_pressed(:char('p')) { app.open_next(is_backward: true, now: ui.elapsed()) }
   if ui.is_pressed(:char('?')) { app.shows_help = true }
   if ui.is_pressed(:char('q')) { ui.quit() }
 }
@@ -51,6 +52,5 @@ fn play(edit game: Game) {
   if ui.is_pressed(:char(' ')) { game.set_down_or_lift() }
   if ui.is_pressed(:enter) { game.set_down_or_lift() }
   if ui.is_pressed(:char('u')) { game.take_back() }
-  if ui.is_pressed(:char('h')) { game.ask_for_hint(ui.elapsed()) }
   if ui.is_pressed(:char('f')) { game.follow_hint() }
 }

@@ -23,7 +23,7 @@ const bad = Style { color: :red, bold: true }
 // This runs again after every key or timer, so it changes the state only inside a handler.
 pub fn show(edit app: App, effort: Size = effort_per_frame) {
   keys.handle(edit app)
-  if app.game().is_thinking() and ui.every("think", 1ms) { app.game().think(effort, ui.elapsed()) }
+  if app.game().is_thinking() and ui.every("think", 1ms) { app.think(effort, ui.elapsed()) }
 
   game = app.game()
   ui.column(padding: (1, 0), () => {

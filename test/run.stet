@@ -8,42 +8,34 @@ import extra/tui
 
 const time_limit = 5s  // README.md promises this.
 const out_of_time = "The search ran out of time"
-const dead_end = "something has to come"
 
-// Plays the program's output on `screen`, which is a terminal emulator, until that shows one of
-// these texts, and returns it.
-fn wait_for_any(terminal: net.Conn, edit screen: tui.Pane, texts: [Text]) -> Text {
+// Plays the program's output on `screen`, which is a terminal emulator, until that shows this text.
+fn wait_for(terminal: net.Conn, edit screen: tui.Pane, text: Str) {
   loop {
     shown = screen.frame(0).text()
-    if texts.first_where(text => shown.contains(text)) is some(found) { return found }
+    if shown.contains(text) { return }
     output = tasks.limit_waits(30s, () => terminal.next()) catch _ { none }
-    _ = screen.push(output else panic("it didn't show {texts}, but {shown}"))
+    _ = screen.push(output else panic("it didn't show {text}, but {shown}"))
   }
 }
 
-fn wait_for(terminal: net.Conn, edit screen: tui.Pane, text: Str) {
-  _ = wait_for_any(terminal, edit screen, [text])
-}
-
-// A search gets no work done while another puzzle is open, but its time goes on counting. So this
-// one runs out of time however fast the machine is.
-fn run_out_of_time(terminal: net.Conn, edit screen: tui.Pane) {
-  terminal.add("hn".bytes)
-  wait_for(terminal, edit screen, "1. Two Slices")
-  _ = tasks.sleep(time_limit)
-  terminal.add("p".bytes)
-  wait_for(terminal, edit screen, out_of_time)
-}
-
-// Left to run, the search has to use all of its time and then stop, unless the machine is fast
-// enough to reach the dead end first.
-fn search_further(terminal: net.Conn, edit screen: tui.Pane) {
+// Presses h, and at once spends this long in another puzzle, if at all. The search has to use all
+// of its time with its own puzzle open, and then stop.
+fn run_out_of_time(terminal: net.Conn, edit screen: tui.Pane, time_away: Duration) {
   start = Clock.monotonic()
-  terminal.add("h".bytes)
+  if time_away > 0s {
+    terminal.add("hn".bytes)
+    wait_for(terminal, edit screen, "1. Two Slices")
+    _ = tasks.sleep(time_away)
+    terminal.add("p".bytes)
+  } else {
+    terminal.add("h".bytes)
+  }
+
   wait_for(terminal, edit screen, "Searching")
-  verdict = wait_for_any(terminal, edit screen, [out_of_time, dead_end])
-  taken = Clock.monotonic() - start
-  if verdict == out_of_time and taken < time_limit { panic("it gave up after {taken}") }
+  wait_for(terminal, edit screen, out_of_time)
+  taken = Clock.monotonic() - start - time_away
+  if taken < time_limit { panic("it gave up after {taken}") }
   if taken > time_limit * 2 { panic("it searched for {taken}") }
 }
 
@@ -64,13 +56,14 @@ fn main() {
   terminal.add(" ".bytes)
   wait_for(terminal, edit screen, "B overlaps A.")
 
-  // These three blocks in the last puzzle are a dead end, which has taken 15 to 70 s to find.
-  terminal.add("pB4ds D N5d ".bytes)
+  // With these two blocks in the last puzzle, the search has had no answer after 15 minutes. So
+  // even a far faster machine won't finish it in the ten seconds that it gets here.
+  terminal.add("pL4d I2sd ".bytes)
   wait_for(terminal, edit screen, "12. Eighty-One")
-  run_out_of_time(terminal, edit screen)
-  search_further(terminal, edit screen)
+  run_out_of_time(terminal, edit screen, time_away: 6s)
+  run_out_of_time(terminal, edit screen, time_away: 0s)
 
-  terminal.add("uuu".bytes)
+  terminal.add("uu".bytes)
   for name in "ABCDEFGHIJKLMN".chars {
     terminal.add("{name}h".bytes)
     wait_for(terminal, edit screen, "Hint: {name} goes")

@@ -6,6 +6,7 @@ const up = "\x1b[A"
 const down = "\x1b[B"
 const right = "\x1b[C"
 const left = "\x1b[D"
+const escape = "\x1b"
 const first_solution = " {right} d "
 
 type Player { app: App, session: ui.Session, effort: Size = effort_per_frame }
@@ -322,6 +323,34 @@ test "keys work during a search, and changing the box ends it" {
   expect player.app.game().selected == 2
   expect not player.press("u").contains("Searching")
   expect player.session.next_timeout() is none
+}
+
+const question = "Quit and lose your progress? Press y to quit, or n to go on."
+
+test "q quits at once if no block is set down" {
+  var player = Player()
+  expect not player.press(each("{right}1q", " uq", "?q", "phq")).contains(question)
+  expect player.session.has_quit()
+}
+
+test "q asks first if a block is set down, even in another puzzle" {
+  var player = Player()
+  before = player.press(" n")
+  asked = player.press("q")
+  expect not player.session.has_quit() and asked.contains(question)
+  for typed in ["q", " ", "\r", right, "1", "u", "p"] { expect player.press(typed) == asked }
+  expect player.press("n") == before
+  expect player.press("y") == before
+  expect player.press("p").contains("B overlaps A.") and not player.session.has_quit()
+  _ = player.press("qy")
+  expect player.session.has_quit()
+}
+
+test "q on the help page asks about a full box, and going on leads back to the help" {
+  var player = Player()
+  help_page = player.press("{first_solution}?")
+  expect player.press("q").contains(question)
+  expect player.press(each(escape, "n")) == help_page and not player.session.has_quit()
 }
 
 type Choices = List<u8> where it.size <= 40

@@ -353,6 +353,69 @@ test "q on the help page asks about a full box, and going on leads back to the h
   expect player.press(each(escape, "n")) == help_page and not player.session.has_quit()
 }
 
+// The arrows, Shift-Tab, Page Down, Alt-q, Alt-y, a paste, and every ASCII key except Ctrl-C.
+fn every_key() -> List<Text> {
+  var all: List<Text> = [up, down, left, right, "\x1b[Z", "\x1b[6~", "\x1bq", "\x1by"]
+  all.push("\x1b[200~qy\x1b[201~")
+  for code in 0..128 {
+    if code != 3 { all.push("{Char(u8(code))}") }
+  }
+
+  all
+}
+
+// Sets a block down in one of the puzzles, and then plays on.
+fn player_after(number: u8, choices: Choices) -> Player {
+  var player = Player()
+  _ = player.press("n".repeat(number % puzzles.all.size))
+  _ = player.wait_for_hint()
+  _ = player.press("f ")
+  for choice in choices {
+    _ = player.press(["n", "?", "u", "p", " ", "h", "1", right][choice % 8])
+  }
+
+  player
+}
+
+// Looks in each puzzle in turn.
+fn has_a_block_down(take app: App) -> Bool {
+  for _ in puzzles.all {
+    if app.game().board.placed.size > 0 { return true }
+    app.open_next(is_backward: false, now: 0s)
+  }
+
+  false
+}
+
+test "while a block is down, only y at the question quits" (number: u8, choices: Choices) {
+  set_time_limit(120s)
+  var player = player_after(number, choices)
+  can_lose = has_a_block_down(player.app)
+  for typed in every_key() {
+    var trial = copy player
+    _ = trial.press(typed)
+    expect trial.session.has_quit() == (typed == "q" and not can_lose)
+  }
+
+  if not can_lose { return }
+  (screen, app) = (player.press(""), player.app)
+  asked = player.press("q")
+  expect asked.contains(question)
+  for typed in every_key() {
+    var trial = copy player
+    answered = trial.press(typed)
+    expect trial.session.has_quit() == (typed == "y")
+    if typed == "y" { continue }
+    if typed == "n" or typed == escape {
+      expect answered == screen
+    } else {
+      expect answered == asked and trial.press("n") == screen
+    }
+
+    expect trial.app == app
+  }
+}
+
 type Choices = List<u8> where it.size <= 40
 
 test "any keys can be drawn on a screen of any size" (choices: Choices, columns: u8, rows: u8) {

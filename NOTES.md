@@ -9,8 +9,6 @@
 - Should a hint recognize more dead ends in Eighty-One? With two or three blocks down at random, 2
   to 3% of searches run out of time, and some do so for minutes on end. Nearly all are dead ends,
   which counting the corners, edges and faces that the loose blocks can fill would show at once.
-- The spec doesn't ask for saved progress, so nothing is kept after quitting. Should q ask first?
-  It quits at once, and it's next to 1, 2, w, a and Tab.
 - The backward turns are ! @ # $ % ^, which the help calls Shift and a digit. That's true of a US
   keyboard, but Shift-2 and Shift-3 do nothing on a British one. Should they have other keys?
 
@@ -24,6 +22,8 @@
    just that.
 6. The hint on the screen is about the box as it is now.
 7. I'm told that a search ran out of time only after it has had five seconds with its puzzle open.
+8. While any puzzle has a block set down, no key but Ctrl-C, or y at the question, ends the program.
+9. Being asked whether to quit, and going on, leaves every block in every puzzle as it was.
 
 ## Other rules
 - A block turns about its most central cell. The part that sticks out of the box is drawn outside
@@ -33,6 +33,8 @@
 - A hint is for the block in hand, or for the next loose one if that's placed. It stays while blocks
   hover, and goes as soon as one is set down or lifted.
 - The last plan that a hint found is used again for as long as it still works, with no new search.
-- Keys work while a search runs. It goes on behind the help page, and its time counts.
+- Keys work while a search runs. It goes on behind the help page and the question about quitting,
+  and its time counts.
 - Every puzzle is open from the start, and each is kept as it was left until the program ends.
+- At that question, every key but y, n, Esc and Ctrl-C does nothing, even Y and Ctrl-Z.
 - Quitting exits with 0, Ctrl-C with 130, and having no terminal with 1.

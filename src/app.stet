@@ -4,12 +4,13 @@ import ./hint { carries_on, keeps_to_deadline }
 import ./puzzles { Puzzle }
 
 pub type App {
-  games: List<Game>,
+  pub readonly games: List<Game>,
   pub readonly current: Size = 0,
   // When the current puzzle was opened, and how long each one had been open before that.
   opened_at: Duration = 0s,
   earlier_time: List<Duration>,
   pub shows_help: Bool = false,
+  pub asks_to_quit: Bool = false,
 }
   claim @current < @games.size and @earlier_time.size == @games.size
   // Only opening another puzzle stops or starts a clock.
@@ -61,6 +62,9 @@ pub fn App.think(edit self, effort: Size, now: Duration) {
 
   @game().think(effort, @time_open(@current, now))
 }
+
+// Whether any puzzle, open or not, has a block set down.
+pub fn App.has_block_down(self) -> Bool { @games.any(game => not game.board.placed.is_empty()) }
 
 // Whether each puzzle's box is full.
 pub fn App.progress(self) -> List<Bool> {

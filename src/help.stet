@@ -1,7 +1,9 @@
 // The list of keys beside the box, and the page that explains the game.
 import extra/term_ui as ui
 import extra/tui { Run, Style }
+import ./app { App }
 import ./keys { turn_key }
+import ./quitting
 import ./space { Plane }
 
 pub const legend_columns = 22
@@ -48,16 +50,16 @@ pub fn legend() {
   line("q", "quit")
 }
 
-pub fn dialog(edit is_open: Bool) {
+pub fn dialog(edit app: App) {
   ui.dialog("help", "Packing in Four Dimensions", width: :fill, height: :fill, gap: 1, () => {
     ui.row(gap: 2, padding: (1, 0), () => {
       ui.text(explanation, width: :fill)
       ui.column(width: :fixed(legend_columns), legend)
     })
 
-    if ui.button("close", "Back to the box") { is_open = false }
-    if ui.is_pressed(:escape) { is_open = false }
-    if ui.is_pressed(:char('?')) { is_open = false }
-    if ui.is_pressed(:char('q')) { ui.quit() }
+    if ui.button("close", "Back to the box") { app.shows_help = false }
+    if ui.is_pressed(:escape) { app.shows_help = false }
+    if ui.is_pressed(:char('?')) { app.shows_help = false }
+    if ui.is_pressed(:char('q')) { quitting.request(edit app) }
   })
 }

@@ -3,6 +3,7 @@ import extra/term_ui as ui
 import ./app { App }
 import ./game { Game }
 import ./puzzles
+import ./quitting
 import ./space { Plane, Turn }
 
 // The backward keys are Shift and the same digit on a US keyboard.
@@ -27,7 +28,7 @@ pub fn handle(edit app: App) {
   if ui.is_pressed(:char('n')) { app.open_next(is_backward: false, now: ui.elapsed()) }
   if ui.is_pressed(:char('p')) { app.open_next(is_backward: true, now: ui.elapsed()) }
   if ui.is_pressed(:char('?')) { app.shows_help = true }
-  if ui.is_pressed(:char('q')) { ui.quit() }
+  if ui.is_pressed(:char('q')) { quitting.request(edit app) }
 }
 
 fn play(edit game: Game) {

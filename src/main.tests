@@ -10,13 +10,20 @@ with Env = FakeEnv.new(),
   Stdout, Console = FakeStdout.new(),
   Terminal = FakeTerminal.new()
 
-test "q quits, and the terminal is put back" {
-  // If the q were lost, the program would rightly keep running.
+test "q and then y quits, and the terminal is put back" {
+  // If a key were lost, the program would rightly keep running.
   run_as_written()
   Stdin.after(1s, " ")
   Stdin.after(2s, "q")
+  Stdin.after(3s, "y")
   expect main() == 0 and Terminal.mode is :normal
   expect Stdout.out.contains("B overlaps A.")
+}
+
+test "q alone quits if no block is set down" {
+  run_as_written()
+  Stdin.after(1s, each("\x1b[C1q", " uq"))
+  expect main() == 0 and Terminal.mode is :normal
 }
 
 test "Ctrl-C isn't a success" {
@@ -30,6 +37,25 @@ test "the terminal is put back after SIGTERM" {
   Signals.after(1s, :term)
   _ = main()
   expect Terminal.mode is :normal and Signals.exit_signal == :term
+}
+
+test "Ctrl-C ends it during the question, and the terminal is put back" {
+  run_as_written()
+  Stdin.after(1s, " \x1b[C d ?q")
+  Stdin.after(2s, "\x1b")
+  Stdin.after(3s, "q")
+  Stdin.after(4s, "\x03")
+  expect main() == 130 and Terminal.mode is :normal
+  expect Stdout.out.contains("Quit and lose your progress?")
+}
+
+test "a signal ends it during the question" {
+  run_as_written()
+  Stdin.after(1s, " q")
+  Signals.after(2s, :term)
+  _ = main()
+  expect Terminal.mode is :normal and Signals.exit_signal == :term
+  expect Stdout.out.contains("Quit and lose your progress?")
 }
 
 test "it says so if there's no terminal" {

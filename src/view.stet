@@ -7,6 +7,7 @@ import ./help
 import ./hint_text
 import ./keys
 import ./puzzles { letter }
+import ./quitting
 import ./slices
 import ./space { Axis }
 
@@ -22,6 +23,8 @@ const bad = Style { color: :red, bold: true }
 
 // This runs again after every key or timer, so it changes the state only inside a handler.
 pub fn show(edit app: App, effort: Size = effort_per_frame) {
+  claim never uses ui.quit except [quitting.request, quitting.dialog]
+
   keys.handle(edit app)
   if app.game().is_thinking() and ui.every("think", 1ms) { app.think(effort, ui.elapsed()) }
 
@@ -42,7 +45,8 @@ pub fn show(edit app: App, effort: Size = effort_per_frame) {
     })
   })
 
-  if app.shows_help { help.dialog(edit app.shows_help) }
+  if app.shows_help { help.dialog(edit app) }
+  if app.asks_to_quit { quitting.dialog(edit app.asks_to_quit) }
 }
 
 fn box_and_legend(game: Game) {

@@ -353,6 +353,22 @@ test "q on the help page asks about a full box, and going on leads back to the h
   expect player.press(each(escape, "n")) == help_page and not player.session.has_quit()
 }
 
+test "a search goes on behind the question, and its time counts" {
+  var player = Player()
+  _ = player.press(" hq")
+  expect player.wait(1ms).contains(question) and player.app.game().suggestion() is not none
+  _ = player.press("n{hard_position}hq")
+  expect player.wait(4990ms).contains(question)
+  expect player.press("n").contains("Searching")
+  expect player.wait(10ms).contains("The search ran out of time")
+}
+
+test "the whole question is shown on a narrow screen" {
+  var player = Player((40, 14))
+  screen = player.press(" q")
+  expect screen.contains("Quit and lose your progress?") and screen.contains("n to go on.")
+}
+
 // The arrows, Shift-Tab, Page Down, Alt-q, Alt-y, a paste, and every ASCII key except Ctrl-C.
 fn every_key() -> List<Text> {
   var all: List<Text> = [up, down, left, right, "\x1b[Z", "\x1b[6~", "\x1bq", "\x1by"]
@@ -377,20 +393,10 @@ fn player_after(number: u8, choices: Choices) -> Player {
   player
 }
 
-// Looks in each puzzle in turn.
-fn has_a_block_down(take app: App) -> Bool {
-  for _ in puzzles.all {
-    if app.game().board.placed.size > 0 { return true }
-    app.open_next(is_backward: false, now: 0s)
-  }
-
-  false
-}
-
 test "while a block is down, only y at the question quits" (number: u8, choices: Choices) {
   set_time_limit(120s)
   var player = player_after(number, choices)
-  can_lose = has_a_block_down(player.app)
+  can_lose = player.app.games.any(game => game.board.placed.size > 0)
   for typed in every_key() {
     var trial = copy player
     _ = trial.press(typed)

@@ -58,6 +58,12 @@ test "each turn key turns in its own plane" {
   expect player.app.game().board.blocks[0].shape() == start.turned(turn).shape()
 }
 
+test "a British Shift-2 and Shift-3 turn a block back" {
+  (british, american) = each(("\"", "@"), ("£", "#"))
+  screen = screen_after("p{british}")
+  expect screen == screen_after("p{american}") and screen != screen_after("p")
+}
+
 test "Tab, Shift-Tab and capitals pick a block" {
   expect screen_after("\t").contains("Blocks  A [B] C")
   expect screen_after("\x1b[Z").contains("Blocks  A  B [C]")

@@ -64,6 +64,36 @@ test "a British Shift-2 and Shift-3 turn a block back" {
   expect screen == screen_after("p{american}") and screen != screen_after("p")
 }
 
+// The keys that the list on the right of the screen puts before this plane's name, from the top.
+fn keys_listed_for(screen: Str, plane: space.Plane) -> List<Text> {
+  var listed = List<Text>()
+  for line in screen.lines() {
+    words = line.pad_end(80)
+      .char_list()[54..]
+      .map(char => "{char}")
+      .join("")
+      .words()
+      .map(word => "{word}")
+    if words.find("{plane.name}") is some(at) { listed.push(words[at - 1]) }
+  }
+
+  listed
+}
+
+test "both lists of keys show a character for every turn, and typing it makes that turn" {
+  screen = screen_after(each("p", "p?"))
+  plane = each(space.Plane.all)
+  listed = keys_listed_for(screen, plane)
+  expect listed.size == 2 and not screen.contains("Shift")
+  for index, typed in listed {
+    var player = Player()
+    _ = player.press("p")
+    turned = player.app.game().board.blocks[0].turned(space.Turn { plane, is_backward: index == 1 })
+    _ = player.press(typed)
+    expect player.app.game().board.blocks[0].shape() == turned.shape()
+  }
+}
+
 test "Tab, Shift-Tab and capitals pick a block" {
   expect screen_after("\t").contains("Blocks  A [B] C")
   expect screen_after("\x1b[Z").contains("Blocks  A  B [C]")

@@ -9,8 +9,6 @@
 - Should a hint recognize more dead ends in Eighty-One? With two or three blocks down at random, 2
   to 3% of searches run out of time, and some do so for minutes on end. Nearly all are dead ends,
   which counting the corners, edges and faces that the loose blocks can fill would show at once.
-- The backward turns are ! @ # $ % ^, which the help calls Shift and a digit. That's true of a US
-  keyboard, but Shift-2 and Shift-3 do nothing on a British one. Should they have other keys?
 
 ## Rules that must always hold
 1. Every puzzle can be finished with the slides and turns that I have.

@@ -14,7 +14,7 @@ const explanation = "Fill the box with the blocks. The box has four dimensions, 
   + "The block in your hand is an outline. × marks a cell that's taken, and ! one that's outside "
   + "the box.\n\n"
   + "A turn in xz swaps the block's reach along x with its reach along z, and likewise for the "
-  + "other planes. Shift turns it back, and so do three more presses.\n\n"
+  + "other planes. ! @ # $ % ^ turn it back, and so do three more presses.\n\n"
   + "A hint marks a place for one block with ◆, or says that something has to come out."
 
 fn entry(keys: Str, meaning: Str) -> List<Run> {
@@ -28,7 +28,13 @@ fn line(keys: Str, meaning: Str) {
   ui.styled_text(entry(keys.pad_end(5), meaning), wraps: false)
 }
 
-fn turn_entry(plane: Plane) -> List<Run> { entry("{turn_key(plane, false)}", "{plane.name}   ") }
+// Shows each plane beside the key that turns in it.
+fn turn_lines(is_backward: Bool) {
+  for planes in Plane.all.chunks(3) {
+    entries = planes.flat_map(plane => entry("{turn_key(plane, is_backward)}", "{plane.name}   "))
+    ui.styled_text([Run { text: " " }] + entries, wraps: false)
+  }
+}
 
 pub fn legend() {
   line("Tab", "pick a block")
@@ -37,11 +43,10 @@ pub fn legend() {
   line("↑ ↓", "slide along y")
   line("a d", "slide along z")
   line("w s", "slide along w")
-  line("1…6", "turn, Shift back")
-  for planes in Plane.all.chunks(3) {
-    ui.styled_text([Run { text: " " }] + planes.flat_map(plane => turn_entry(plane)), wraps: false)
-  }
-
+  line("1…6", "turn")
+  turn_lines(is_backward: false)
+  line("!…^", "turn back")
+  turn_lines(is_backward: true)
   line("Space", "set down or lift")
   line("u", "take one back")
   line("h f", "hint, follow it")

@@ -44,6 +44,10 @@ fn play(edit game: Game) {
     if ui.is_pressed(:char(turn_key(turn.plane, turn.is_backward))) { game.turn(turn) }
   }
 
+  // A British keyboard has these in place of @ and #.
+  if ui.is_pressed(:char('"')) { game.turn(Turn { plane: :xz, is_backward: true }) }
+  if ui.is_pressed(:char('£')) { game.turn(Turn { plane: :xw, is_backward: true }) }
+
   if ui.is_pressed(:tab) { game.pick_next(is_backward: false) }
   if ui.is_pressed(:tab, mods: :shift) { game.pick_next(is_backward: true) }
   for index in 0..game.board.blocks.size {

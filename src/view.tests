@@ -133,6 +133,36 @@ test "the keys are listed beside the box, unless the box needs the room" {
   expect player.press("?").contains("3 xw")
 }
 
+test "the largest box, the list of keys and the help page all fit at 80 by 24" {
+  (box_page, help_page) = (screen_after("p"), screen_after("p?"))
+  expect marks_on(box_page, Point(3, 3, 3, 3)).all((_, mark) => mark is 'A' | '·')
+  for listed in [
+    "Tab   pick a block",
+    "A B…  pick by letter",
+    "← →   slide along x",
+    "↑ ↓   slide along y",
+    "a d   slide along z",
+    "w s   slide along w",
+    "1 xy   2 xz   3 xw",
+    "4 yz   5 yw   6 zw",
+    "! xy   @ xz   # xw",
+    "$ yz   % yw   ^ zw",
+    "Space set down or lift",
+    "u     take one back",
+    "h f   hint, follow it",
+    "n p   other puzzles",
+    "?     help",
+    "q     quit",
+  ] {
+    expect box_page.contains(listed) and help_page.contains(listed)
+  }
+
+  // These are the start and the end of the explanation, and the button below it.
+  for words in ["Fill the box with the blocks.", "has to come out.", "Back to the box"] {
+    expect help_page.contains(words)
+  }
+}
+
 test "a narrow heading keeps the title and the way to help" {
   var player = Player((45, 14))
   heading_line = player.press("").lines()[0]

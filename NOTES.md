@@ -1,14 +1,7 @@
 # Notes
 
 ## Open questions
-- The spec doesn't say what a turn does when the block would no longer fit in the box. Here a turn is
-  never refused, since that could put some orientations out of reach. The block is nudged back
-  inside, and if it's too long for that, it sticks out and can't be set down.
-- The spec gives no time limit for a hint. Here it's five seconds from the press of h that starts or
-  resumes a search, and a press while it's running adds nothing.
-- Should a hint recognize more dead ends in Eighty-One? With two or three blocks down at random, 2
-  to 3% of searches run out of time, and some do so for minutes on end. Nearly all are dead ends,
-  which counting the corners, edges and faces that the loose blocks can fill would show at once.
+None.
 
 ## Rules that must always hold
 1. Every puzzle can be finished with the slides and turns that I have.
@@ -24,6 +17,8 @@
 9. Being asked whether to quit, and going on, leaves every block in every puzzle as it was.
 
 ## Other rules
+- A turn is never refused. The block is nudged back inside the box, and if it's too long for that,
+  it sticks out and can't be set down.
 - A block turns about its most central cell. The part that sticks out of the box is drawn outside
   it and marked with `!`, and the picture zooms out if it needs the room.
 - A loose block passes through placed ones, so it needs no clear path to its place.
@@ -31,6 +26,10 @@
 - A hint is for the block in hand, or for the next loose one if that's placed. It stays while blocks
   hover, and goes as soon as one is set down or lifted.
 - The last plan that a hint found is used again for as long as it still works, with no new search.
+- A search has five seconds from the h that starts or resumes it, and h while it runs adds nothing.
+  Time spent suspended by Ctrl-Z doesn't count.
+- Only the search finds dead ends. There's no count of corners, edges and faces, though a few dead
+  ends in Eighty-One run out of time without one.
 - Keys work while a search runs. It goes on behind the help page and the question about quitting,
   and its time counts.
 - Every puzzle is open from the start, and each is kept as it was left until the program ends.

@@ -33,5 +33,5 @@ None.
 - Keys work while a search runs. It goes on behind the help page and the question about quitting,
   and its time counts.
 - Every puzzle is open from the start, and each is kept as it was left until the program ends.
-- At that question, every key but y, n, Esc and Ctrl-C does nothing, even Y and Ctrl-Z.
+- When q asks first, every key but y, n, Esc and Ctrl-C does nothing, even Y and Ctrl-Z.
 - Quitting exits with 0, Ctrl-C with 130, and having no terminal with 1.

@@ -7,14 +7,21 @@ None.
 1. Every puzzle can be finished with the slides and turns that I have.
 2. A slide or a turn never bends a block or makes it into its four-dimensional mirror image.
 3. Blocks that I've set down never overlap, stick out of the box or move by themselves, and I win
-   only when the box is full. They come up only one at a time, when I lift one or take it back.
+   only when the box is full. They come up only one at a time, when I lift one or take it back,
+   unless I start the puzzle again with r and answer y.
 4. A hint is a place that I can reach, and it leads to a full box that keeps what I've set down.
 5. I'm told that something has to come out only if that's true. A search that runs out of time says
    just that.
 6. The hint on the screen is about the box as it is now.
 7. I'm told that a search ran out of time only after it has had five seconds with its puzzle open.
-8. While any puzzle has a block set down, no key but Ctrl-C, or y at the question, ends the program.
-9. Being asked whether to quit, and going on, leaves every block in every puzzle as it was.
+8. I come back to the blocks just as they were last saved, and no key but Ctrl-C, or y at a
+   question, throws away unsaved progress. Progress is a block set down or a puzzle solved.
+9. Being asked whether to quit or start again, and going on, leaves every block in every puzzle as
+   it was.
+10. Whatever the saved game holds, the program doesn't crash, and rules 1 to 7 still hold.
+11. A saved game is never lost to a failed save, to a second copy, or because it couldn't be read.
+12. After a kill or a power cut, even during a save, I get a whole position that I really had.
+13. A puzzle is solved for good once its box has been full, and not before.
 
 ## Other rules
 - A turn is never refused. The block is nudged back inside the box, and if it's too long for that,
@@ -25,13 +32,24 @@ None.
 - Setting a block down picks the next loose one. A placed block has to be lifted before it can move.
 - A hint is for the block in hand, or for the next loose one if that's placed. It stays while blocks
   hover, and goes as soon as one is set down or lifted.
-- The last plan that a hint found is used again for as long as it still works, with no new search.
+- The last plan that a hint found is used again for as long as it still works, with no new search,
+  even after r or in a later sitting.
 - A search has five seconds from the h that starts or resumes it, and h while it runs adds nothing.
   Time spent suspended by Ctrl-Z doesn't count.
 - Only the search finds dead ends. There's no count of corners, edges and faces, though a few dead
   ends in Eighty-One run out of time without one.
-- Keys work while a search runs. It goes on behind the help page and the question about quitting,
-  and its time counts.
-- Every puzzle is open from the start, and each is kept as it was left until the program ends.
-- When q asks first, every key but y, n, Esc and Ctrl-C does nothing, even Y and Ctrl-Z.
+- Keys work while a search runs. It goes on behind the help page and either question, and its time
+  counts.
+- Every puzzle is open from the start.
+- When q or r asks first, every key but y, n, Esc and Ctrl-C does nothing, even Y and Ctrl-Z.
+- "The box is full" is said only while the open box is full, even if every puzzle is solved.
+- Keys don't wait for a save, except for those that end or suspend the program.
+- q always writes the game, even if nothing has changed. So on a full disk it asks.
+- A failed save is tried again at the next change, at q and as the program ends, and not on a timer.
+- A saved game is also damaged if its checksum is wrong, or if it has anything else that play can't
+  lead to, such as a loose block beyond the walls or a hint's plan that doesn't fill the box.
+- The words about damage take the place of the advice. They're shown only if the game was set
+  aside, so a second copy that finds a damaged one just starts a new game and says "Not saved".
+- A saved game that's a link, a folder or a pipe counts as one that can't be read.
+- On a disk that has no locks, every copy acts as a second copy.
 - Quitting exits with 0, Ctrl-C with 130, and having no terminal with 1.

@@ -66,9 +66,9 @@ pub fn App.think(edit self, effort: Size, now: Duration) {
 // Whether any puzzle, open or not, has a block set down.
 pub fn App.has_block_down(self) -> Bool { @games.any(game => not game.board.placed.is_empty()) }
 
-// Whether each puzzle's box is full.
+// Whether each puzzle has been solved.
 pub fn App.progress(self) -> List<Bool> {
-  claim result.size == @games.size and every i, game in @games { result[i] == game.board.is_full() }
+  claim result.size == @games.size and every i, game in @games { result[i] == game.is_solved }
 
-  @games.map(game => game.board.is_full())
+  @games.map(game => game.is_solved)
 }

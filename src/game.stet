@@ -1,7 +1,8 @@
 // One puzzle as it's being played. This module knows nothing about keys or the screen.
 import ./block { Block, are_on_same_cells }
 import ./board {
-  Board, is_hopeless, is_on_free_cells, keeps_placed, moves_no_placed, moves_nothing, moves_only,
+  Board, is_filled, is_hopeless, is_on_free_cells, keeps_placed, moves_no_placed, moves_nothing,
+  moves_only,
 }
 import ./hint { Hint, carries_on, keeps_to_deadline }
 import ./packing { Plan }
@@ -10,6 +11,7 @@ import ./space { Axis, Turn }
 pub type Game {
   pub readonly board: Board,
   pub readonly selected: Size = 0,
+  pub readonly is_solved: Bool,
   pub readonly hint: Hint? = none,
   // The block that the hint is for. The rest of its plan stays hidden.
   hinted: Size = 0,
@@ -26,6 +28,9 @@ pub type Game {
   claim if @hint is not none {
     @hinted < @board.blocks.size and not @board.is_placed(@hinted)
   }
+  // A puzzle is solved for good once its box has been full, and not before.
+  claim if is_filled(@board) { @is_solved }
+  claim every pub method { @is_solved == (old @is_solved or is_filled(@board)) }
   // Blocks never move by themselves, and only Space and u change which ones are down.
   claim every method { moves_no_placed(old @board, @board) }
   claim every pub method except [set_down_or_lift, take_back] { @board.placed == old @board.placed }
@@ -39,8 +44,9 @@ pub data Suggestion { index: Size, target: Block }
 
 pub fn Game.new(board: Board) -> Game {
   require board.blocks.size > 0
+  claim result.is_solved == is_filled(board)
 
-  Game { board }
+  Game { board, is_solved: board.is_full() }
 }
 
 // Does nothing if the puzzle has no such block.
@@ -89,6 +95,7 @@ pub fn Game.set_down_or_lift(edit self) {
 
   // The screen already says why a block doesn't fit, so a refusal needs no message.
   @board.set_down(@selected) catch _ { return }
+  if @board.is_full() { @is_solved = true }
   @hint = none
   @pick_loose()
 }

@@ -99,13 +99,13 @@ fn tray(game: Game) {
 }
 
 fn status(app: App) -> Run {
-  if app.progress().all(is_solved => is_solved) {
-    return Run { text: "The box is full, and so are all the others. Well packed!", style: good }
-  }
-
   game = app.game()
   board = game.board
   name = letter(game.selected)
+  if board.is_full() and app.progress().all(is_solved => is_solved) {
+    return Run { text: "The box is full, and every puzzle is solved. Well packed!", style: good }
+  }
+
   if board.is_full() {
     return Run { text: "The box is full! Press n for the next puzzle.", style: good }
   }

@@ -275,7 +275,20 @@ test "filling the last box says that all are done" {
     }
   }
 
-  expect player.press("hf").contains("Well packed!")
+  well_packed = "The box is full, and every puzzle is solved. Well packed!"
+  expect player.press("hf").contains(well_packed)
+
+  // It's said of any box that's full, whatever has come out of the others.
+  screen = player.press("u")
+  expect not screen.contains("is full") and not screen.contains("Well packed!")
+  expect player.press("n").contains(well_packed)
+}
+
+test "a puzzle stays solved when blocks come up, but its box isn't called full" {
+  var player = Player()
+  expect not player.press("{first_solution}{each("u", "A ", "uuu")}").contains("is full")
+  expect player.press("n").contains("● ◉ ○")
+  expect screen_after(" {right} dn").contains("○ ◉ ○")
 }
 
 test "a hint arrives in time, even where the search's first choice leads nowhere" {

@@ -11,6 +11,7 @@ pub type App {
   earlier_time: List<Duration>,
   pub shows_help: Bool = false,
   pub asks_to_quit: Bool = false,
+  pub asks_to_restart: Bool = false,
 }
   claim @current < @games.size and @earlier_time.size == @games.size
   // Only opening another puzzle stops or starts a clock.

@@ -31,11 +31,13 @@ pub type Game {
   // A puzzle is solved for good once its box has been full, and not before.
   claim if is_filled(@board) { @is_solved }
   claim every pub method { @is_solved == (old @is_solved or is_filled(@board)) }
-  // Blocks never move by themselves, and only Space and u change which ones are down.
-  claim every method { moves_no_placed(old @board, @board) }
-  claim every pub method except [set_down_or_lift, take_back] { @board.placed == old @board.placed }
+  // Blocks never move by themselves, and only Space, u and r change which ones are down.
+  claim every method except [restart] { moves_no_placed(old @board, @board) }
+  claim every pub method except [set_down_or_lift, take_back, restart] {
+    @board.placed == old @board.placed
+  }
   // Picking and moving blocks leaves a hint and its search alone.
-  claim every pub method except [set_down_or_lift, take_back, ask_for_hint, think] {
+  claim every pub method except [set_down_or_lift, take_back, restart, ask_for_hint, think] {
     @hint == old @hint
   }
 
@@ -132,6 +134,17 @@ fn Game.lift(edit self, index: Size) {
   @board.lift(index)
   @hint = none
   @pick(index)
+}
+
+// Puts the blocks back as they were dealt. The latest plan is kept, since it still works.
+pub fn Game.restart(edit self) {
+  claim @board.size == old @board.size and @board.dealt == old @board.dealt
+  claim @board.blocks == @board.dealt and @board.placed.is_empty()
+  claim @selected == 0 and @hint is none
+
+  @board = Board(@board.size, @board.dealt)
+  @selected = 0
+  @hint = none
 }
 
 // Asks where the selected block goes, or the next loose one if that's set down.

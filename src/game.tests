@@ -109,7 +109,17 @@ test "a hint is for a loose block, even if a placed one is selected" {
   expect game.selected == 1 and game.suggestion()?.index == 1
 }
 
-type Step = slide(Axis, Bool) | turn(Turn) | pick_next | space | take_back | ask | think | follow
+type Step =
+  | slide(Axis, Bool)
+  | turn(Turn)
+  | pick_next
+  | space
+  | take_back
+  | restart
+  | ask
+  | think
+  | follow
+
 type Steps = List<Step> where it.size <= 60
 
 test "after any play, what a hint says is true of the box as it is" (number: u8, steps: Steps) {
@@ -121,6 +131,7 @@ test "after any play, what a hint says is true of the box as it is" (number: u8,
       :pick_next => game.pick_next(false)
       :space => game.set_down_or_lift()
       :take_back => game.take_back()
+      :restart => game.restart()
       :ask => game.ask_for_hint(0s)
       :think => game.think(1000, 0s)
       :follow => game.follow_hint()

@@ -49,6 +49,7 @@ pub fn legend() {
   turn_lines(is_backward: true)
   line("Space", "set down or lift")
   line("u", "take one back")
+  line("r", "start again")
   line("h f", "hint, follow it")
   line("n p", "other puzzles")
   line("?", "help")

@@ -4,6 +4,7 @@ import ./app { App }
 import ./game { Game }
 import ./puzzles
 import ./quitting
+import ./restarting
 import ./space { Plane, Turn }
 
 // The backward keys are Shift and the same digit on a US keyboard.
@@ -27,6 +28,7 @@ pub fn handle(edit app: App) {
   if ui.is_pressed(:char('h')) { app.ask_for_hint(ui.elapsed()) }
   if ui.is_pressed(:char('n')) { app.open_next(is_backward: false, now: ui.elapsed()) }
   if ui.is_pressed(:char('p')) { app.open_next(is_backward: true, now: ui.elapsed()) }
+  if ui.is_pressed(:char('r')) { restarting.request(edit app) }
   if ui.is_pressed(:char('?')) { app.shows_help = true }
   if ui.is_pressed(:char('q')) { quitting.request(edit app) }
 }

@@ -8,6 +8,7 @@ import ./hint_text
 import ./keys
 import ./puzzles { letter }
 import ./quitting
+import ./restarting
 import ./slices
 import ./space { Axis }
 
@@ -24,6 +25,7 @@ const bad = Style { color: :red, bold: true }
 // This runs again after every key or timer, so it changes the state only inside a handler.
 pub fn show(edit app: App, effort: Size = effort_per_frame) {
   claim never uses ui.quit except [quitting.request, quitting.dialog]
+  claim never uses Game.restart except [restarting.request, restarting.dialog]
 
   keys.handle(edit app)
   if app.game().is_thinking() and ui.every("think", 1ms) { app.think(effort, ui.elapsed()) }
@@ -46,6 +48,7 @@ pub fn show(edit app: App, effort: Size = effort_per_frame) {
   })
 
   if app.shows_help { help.dialog(edit app) }
+  if app.asks_to_restart { restarting.dialog(edit app.asks_to_restart, edit app.game()) }
   if app.asks_to_quit { quitting.dialog(edit app.asks_to_quit) }
 }
 

@@ -149,6 +149,7 @@ test "the largest box, the list of keys and the help page all fit at 80 by 24" {
     "$ yz   % yw   ^ zw",
     "Space set down or lift",
     "u     take one back",
+    "r     start again",
     "h f   hint, follow it",
     "n p   other puzzles",
     "?     help",
@@ -172,7 +173,7 @@ test "a narrow heading keeps the title and the way to help" {
 
 test "the help page keeps keys from the game until it's closed" {
   var player = Player()
-  expect player.press("?dn").contains("Fill the box with the blocks.")
+  expect player.press("?dnr").contains("Fill the box with the blocks.")
   expect player.press(each("?", " ", "\r")).contains("A fits here.")
   expect player.app == App.new()
 }
@@ -498,6 +499,58 @@ test "while a block is down, only y at the question quits" (number: u8, choices:
     }
 
     expect trial.app == app
+  }
+}
+
+const restart_question = "Start this puzzle again? Press y to clear the box, or n to go on."
+
+test "r starts again at once if the open puzzle has no block set down" {
+  expect screen_after("{right}1r") == screen_after("")
+  expect screen_after(" nC{down}2r") == screen_after(" n")
+  expect screen_after(" nrp") == screen_after(" ")
+}
+
+test "r ends a hint or a search, and h then leads to the same box with no new search" {
+  var player = Player()
+  start = player.press("p")
+  expect player.press("hr") == start and player.session.next_timeout() is none
+  hinted = player.wait_for_hint()
+  expect player.press(each("fr", "f hry")) == start
+  expect player.press("h") == hinted
+}
+
+test "r asks before it clears a box, and the puzzle stays solved" {
+  var player = Player()
+  full = player.press("n p{first_solution}")
+  asked = player.press("r")
+  expect asked.contains(restart_question)
+  for typed in [" ", "u", "r", "q", "p"] { expect player.press(typed) == asked }
+  expect player.press("n") == full and full.contains("The box is full")
+  expect player.press("ry") == screen_after("")
+  screen = player.press("n")
+  expect screen.contains("B overlaps A.") and screen.contains("● ◉ ○")
+}
+
+test "only y at r's question changes anything, and just in the open puzzle" {
+  set_time_limit(120s)
+  var player = player_after(each(0, 6, 11), [])
+  (screen, app) = (player.press("n p"), player.app)
+  asked = player.press("r")
+  expect asked.contains(restart_question)
+  for typed in every_key() {
+    var trial = copy player
+    answered = trial.press(typed)
+    expect not trial.session.has_quit()
+    if typed == "y" {
+      for index, game in trial.app.games {
+        is_open = index == app.current
+        expect game.board == if is_open { app.puzzle().deal() } else { app.games[index].board }
+      }
+    } else if typed == "n" or typed == escape {
+      expect answered == screen and trial.app == app
+    } else {
+      expect answered == asked and trial.press("n") == screen and trial.app == app
+    }
   }
 }
 

@@ -1,5 +1,5 @@
 // Every puzzle's game, so that the player can leave one and come back to it.
-import ./game { Game }
+import ./game { Game, Kept }
 import ./hint { carries_on, keeps_to_deadline }
 import ./puzzles { Puzzle }
 
@@ -19,9 +19,36 @@ pub type App {
     @current == old @current and @opened_at == old @opened_at and @earlier_time == old @earlier_time
   }
 
+// All that's kept from one sitting to the next.
+pub data Position { current: Size, games: List<Kept> }
+
 pub fn App.new() -> App {
   games = puzzles.all.map(puzzle => Game(puzzle.deal()))
   App { earlier_time: List.filled(games.size, 0s), games }
+}
+
+pub fn App.position(self) -> Position {
+  Position { current: @current, games: @games.map(game => game.kept()) }
+}
+
+// Returns none unless play could lead to all of this position.
+pub fn App.restored(position: Position) -> App? {
+  claim if result is some(app) { app.position() == position }
+  claim if result is some(app) {
+    app.games.all(game => game.hint is none)
+      and not (app.shows_help or app.asks_to_quit or app.asks_to_restart)
+  }
+
+  if position.games.size != puzzles.all.size or position.current >= position.games.size {
+    return none
+  }
+
+  var games = List<Game>()
+  for index, kept in position.games {
+    games.push(try Game.restored(puzzles.all[index].deal(), kept))
+  }
+
+  App { current: position.current, earlier_time: List.filled(games.size, 0s), games }
 }
 
 pub fn App.puzzle(self) -> read Puzzle { puzzles.all[@current] }

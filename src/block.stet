@@ -202,6 +202,7 @@ pub fn Block.shape(self) -> List<Point> {
 
 fn Block.after_turns(self, turns: [Turn]) -> Block {
   claim is_oriented(self, result, orientation_after(turns))
+  claim is_congruent(self, result)
 
   var block = self
   for turn in turns { block = block.turned(turn) }
@@ -258,4 +259,21 @@ proof fn slides_keep_shape(a: Block, b: Block, shape: [Point]) {
 // The fewest turns that give this block that shape, or none if no turns do.
 pub fn Block.turns_to(self, shape: [Point]) -> List<Turn>? {
   orientations.all.turn_lists.first_where(turns => @shape_after(turns) == shape)
+}
+
+// Whether turns and slides in a box of this size could make this block into `target`, cell for
+// cell.
+pub fn Block.can_become(self, target: Block, size: Point) -> Bool {
+  claim if result { is_congruent(self, target) and is_reachable(self, target) }
+
+  // The target may have any numbers at all, so this comes before any arithmetic.
+  corner = target.corner()
+  if not corner.is_inside(size) { return false }
+
+  for turns in orientations.all.turn_lists {
+    turned = @after_turns(turns)
+    if turned.moved(corner.minus(turned.corner())).nudged_into(size) == target { return true }
+  }
+
+  false
 }

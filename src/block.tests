@@ -56,3 +56,15 @@ test "the way to a shape is no longer than the way that made it" (turns: List<Tu
   found = stairs.turns_to(shape) else panic("there are no such turns")
   expect found.size <= turns.size and stairs.after_turns(found).shape() == shape
 }
+
+test "a block can become whatever turns and slides make of it, even if it sticks out" (
+  turns: List<Turn>,
+) {
+  size = Point(3, 2, 2, 1)
+  var block = stairs
+  for turn in turns {
+    block = block.turned(turn).moved(turn.plane.to.step(1)).nudged_into(size)
+  }
+
+  expect stairs.can_become(block, size) and not mirrored(stairs).can_become(block, size)
+}

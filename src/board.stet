@@ -94,6 +94,30 @@ pub fn Board.new(size: Point, blocks: [Block]) -> Board {
   Board { size, dealt: blocks, blocks, placed: [] }
 }
 
+// The same puzzle with its blocks in these places, and these set down in this order. Returns none
+// if no play leads to that.
+pub fn Board.restored(self, blocks: [Block], placed: [Size]) -> Board? {
+  claim if result is some(board) {
+    board.size == @size
+      and board.dealt == @dealt
+      and board.blocks == blocks
+      and board.placed == placed
+  }
+
+  if blocks.size != @dealt.size { return none }
+  for index, block in blocks {
+    if not @dealt[index].can_become(block, @size) { return none }
+  }
+
+  var board = Board { size: @size, dealt: @dealt, blocks, placed: [] }
+  for index in placed {
+    if index >= blocks.size or board.is_placed(index) { return none }
+    board.set_down(index) catch _ { return none }
+  }
+
+  board
+}
+
 pub fn Board.is_placed(self, index: Size) -> Bool { @placed.has(index) }
 
 // The blocks that aren't set down.

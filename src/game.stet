@@ -44,11 +44,55 @@ pub type Game {
 // Where one block should go.
 pub data Suggestion { index: Size, target: Block }
 
+// What's kept of a game from one sitting to the next. Nothing checks it until it's restored.
+pub data Kept {
+  blocks: List<Block>,
+  placed: List<Size>,
+  selected: Size,
+  is_solved: Bool,
+  latest_plan: Plan?,
+}
+
 pub fn Game.new(board: Board) -> Game {
   require board.blocks.size > 0
   claim result.is_solved == is_filled(board)
 
   Game { board, is_solved: board.is_full() }
+}
+
+pub fn Game.kept(self) -> Kept {
+  Kept {
+    blocks: @board.blocks,
+    placed: @board.placed,
+    selected: @selected,
+    is_solved: @is_solved,
+    latest_plan: @latest_plan,
+  }
+}
+
+// Takes up a game of the puzzle that's dealt as `start`. Returns none if no play leads to `kept`.
+pub fn Game.restored(start: Board, kept: Kept) -> Game? {
+  claim if result is some(game) {
+    game.board.size == start.size
+      and game.board.dealt == start.dealt
+      and game.board.blocks == kept.blocks
+      and game.board.placed == kept.placed
+      and game.selected == kept.selected
+      and game.is_solved == kept.is_solved
+      and game.latest_plan == kept.latest_plan
+      and game.hint is none
+  }
+
+  board = try start.restored(kept.blocks, kept.placed)
+  if kept.selected >= board.blocks.size { return none }
+  if board.is_full() and not kept.is_solved { return none }
+  if kept.latest_plan is some(plan) {
+    // Following a plan to a place far outside the box could overflow, or take forever.
+    if not plan.all(target => target.is_inside(start.size)) { return none }
+    if not packing.leads_to_full_box(start, plan) { return none }
+  }
+
+  Game { board, selected: kept.selected, is_solved: kept.is_solved, latest_plan: kept.latest_plan }
 }
 
 // Does nothing if the puzzle has no such block.

@@ -122,21 +122,25 @@ type Step =
 
 type Steps = List<Step> where it.size <= 60
 
-test "after any play, what a hint says is true of the box as it is" (number: u8, steps: Steps) {
-  var game = Game(puzzles.all[number % 8].deal())
+fn Game.play(edit self, steps: Steps) {
   for step in steps {
     match step {
-      :slide(axis, is_backward) => game.slide(axis, is_backward)
-      :turn(turn) => game.turn(turn)
-      :pick_next => game.pick_next(false)
-      :space => game.set_down_or_lift()
-      :take_back => game.take_back()
-      :restart => game.restart()
-      :ask => game.ask_for_hint(0s)
-      :think => game.think(1000, 0s)
-      :follow => game.follow_hint()
+      :slide(axis, is_backward) => @slide(axis, is_backward)
+      :turn(turn) => @turn(turn)
+      :pick_next => @pick_next(false)
+      :space => @set_down_or_lift()
+      :take_back => @take_back()
+      :restart => @restart()
+      :ask => @ask_for_hint(0s)
+      :think => @think(1000, 0s)
+      :follow => @follow_hint()
     }
   }
+}
+
+test "after any play, what a hint says is true of the box as it is" (number: u8, steps: Steps) {
+  var game = Game(puzzles.all[number % 8].deal())
+  game.play(steps)
 
   // Whatever was left running or showing has to agree with a new search.
   game.wait_for_hint()
@@ -154,4 +158,30 @@ test "after any play, what a hint says is true of the box as it is" (number: u8,
 
   expect game.board.is_full()
   expect before.placed.all(index => game.board.blocks[index] == before.blocks[index])
+}
+
+test "after any play, a game is restored just as it was" (number: u8, steps: Steps) {
+  start = puzzles.all[number % puzzles.all.size].deal()
+  var game = Game(start)
+  game.play(steps)
+  restored = Game.restored(start, game.kept()) else panic("it was refused")
+  expect restored.board == game.board and restored.selected == game.selected
+  expect restored.is_solved == game.is_solved and restored.latest_plan == game.latest_plan
+}
+
+test "every puzzle is restored at each step of following its hints, and needs no new search" {
+  set_time_limit(120s)
+  start = each(puzzles.all).deal()
+  var game = Game(start)
+  game.wait_for_hint()
+  while game.suggestion() is some(suggested) {
+    game = Game.restored(start, game.kept()) else panic("it was refused")
+    game.ask_for_hint(0s)
+    expect game.suggestion() == suggested
+    game.follow_hint()
+    game.set_down_or_lift()
+    game.ask_for_hint(0s)
+  }
+
+  expect game.board.is_full() and Game.restored(start, game.kept())?.board == game.board
 }

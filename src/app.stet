@@ -1,4 +1,5 @@
 // Every puzzle's game, so that the player can leave one and come back to it.
+import json { Json }
 import ./game { Game, Kept }
 import ./hint { carries_on, keeps_to_deadline }
 import ./puzzles { Puzzle }
@@ -21,6 +22,7 @@ pub type App {
 
 // All that's kept from one sitting to the next.
 pub data Position { current: Size, games: List<Kept> }
+pub Position is Json { is_saved = true }
 
 pub fn App.new() -> App {
   games = puzzles.all.map(puzzle => Game(puzzle.deal()))

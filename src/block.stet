@@ -1,9 +1,11 @@
 // A block is some cells that move as one. Sliding and turning are the only ways to change one.
+import json { Json }
 import ./orientations { orientation_after, oriented }
 import ./space { Arrow, Axis, Point, Turn, arrow, origin }
 
 // The first cell is the pivot, which stays where it is in a turn.
 pub type Block { pub readonly cells: List<Point> } where cells.size > 0
+pub Block is Json
 
 // Returns a block of these cells, whose pivot is the one nearest to all the others.
 pub fn Block.new(cells: [Point]) -> Block {

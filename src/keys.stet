@@ -1,6 +1,7 @@
 // What each key does.
 import extra/term_ui as ui
 import ./app { App }
+import ./autosave
 import ./game { Game }
 import ./puzzles
 import ./quitting
@@ -24,6 +25,14 @@ pub table turn_key(plane: Plane, is_backward: Bool) -> Char {
 }
 
 pub fn handle(edit app: App) {
+  ui.intercept_keys(event => {
+    app.tells_of_damage = false
+
+    // Nothing can be saved while the program is suspended.
+    if event is :key(:char('z'), :ctrl) { autosave.catch_up() }
+    false
+  })
+
   play(edit app.game())
   if ui.is_pressed(:char('h')) { app.ask_for_hint(ui.elapsed()) }
   if ui.is_pressed(:char('n')) { app.open_next(is_backward: false, now: ui.elapsed()) }

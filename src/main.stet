@@ -6,7 +6,8 @@ import io
 import screen_io { ScreenIo }
 import terminal
 import extra/term_ui as ui
-import ./app { App }
+import ./autosave { Outbox, Saves }
+import ./store { Opened }
 import ./view
 
 // Turn and slide four-dimensional blocks into a box.
@@ -15,28 +16,41 @@ data Options is cli.Cli {}
 // How long the program has to finish after a signal such as SIGTERM.
 const time_to_stop = 5s
 
-// Takes over the terminal, runs the view until it ends, and then puts the terminal back.
-fn run_on_screen(edit app: App) -> ui.Ending {
-  (ending, received) = terminal.full_screen(time_to_stop, screen => with ScreenIo = screen.io() {
-    // The mouse isn't used, so it's left to the terminal for selecting text.
-    ui.run(
+// Opens the saved game, and runs the view until it ends.
+fn play() -> ui.Ending {
+  Opened { store: kept_in, app: opened, was_set_aside } = store.open()
+  var app = opened
+  app.tells_of_damage = was_set_aside
+
+  // The mouse isn't used, so it's left to the terminal for selecting text.
+  options = ui.Options { uses_mouse: false, redraw_on: autosave.finished }
+  with Saves = Outbox(app.position(), kept_in.can_save()) {
+    autosave.during(
+      kept_in,
       edit app,
-      ui.Options { uses_mouse: false },
-      (edit draft, edit provider) => with ui.View = edit provider { view.show(edit draft) },
+      (edit current) => ui.run(
+        edit current,
+        options,
+        (edit draft, edit provider) => with ui.View = edit provider { view.show(edit draft) },
+      ),
     )
-  })
+  }
+}
+
+// Takes over the terminal, plays, and then puts the terminal back. The saved game is used only in
+// between, so a run with no terminal leaves it alone, and a second Ctrl-C can't stop the last save.
+fn run_on_screen() -> ui.Ending {
+  (ending, received) =
+    terminal.full_screen(time_to_stop, screen => with ScreenIo = screen.io() { play() })
 
   // If a signal stopped the program, it exits by that signal once main has returned.
   if received is some(signal) { Signals.exit_with_signal(signal) }
   ending
 }
 
-fn main() -> u8 {
+pub fn main() -> u8 {
   _ = cli.read<Options>("pack4d") catch e { return cli.report(e) }
-  var app = App.new()
-  ending = run_on_screen(edit app) catch e {
-    return io.report(1, "pack4d: can't use the terminal: {e}")
-  }
+  ending = run_on_screen() catch e { return io.report(1, "pack4d: can't use the terminal: {e}") }
 
   match ending {
     :quit => 0

@@ -66,7 +66,7 @@ fn join(folder: io.Folder) -> (io.Lock?, Bool) {
 }
 
 fn is_unlocked(folder: io.Folder) -> Bool {
-  _ = folder.lock(wait: 0s) catch _ { return false }
+  _lock = folder.lock(wait: 0s) catch _ { return false }
   true
 }
 

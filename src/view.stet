@@ -2,6 +2,7 @@
 import extra/term_ui as ui
 import extra/tui { Run, Style }
 import ./app { App }
+import ./autosave { Saves }
 import ./game { Game }
 import ./help
 import ./hint_text
@@ -39,7 +40,9 @@ pub fn show(edit app: App, effort: Size = effort_per_frame) {
 
     // The height is fixed, so that the box doesn't jump when the words change.
     ui.column(height: :fixed(2), () => {
-      if hint_text.describe(game) is some(words) {
+      if app.tells_of_damage {
+        ui.text("The saved game was damaged, and has been set aside.", style: bad)
+      } else if hint_text.describe(game) is some(words) {
         ui.styled_text([words])
       } else if not game.board.is_full() {
         ui.text(app.puzzle().advice)
@@ -50,6 +53,9 @@ pub fn show(edit app: App, effort: Size = effort_per_frame) {
   if app.shows_help { help.dialog(edit app) }
   if app.asks_to_restart { restarting.dialog(edit app.asks_to_restart, edit app.game()) }
   if app.asks_to_quit { quitting.dialog(edit app.asks_to_quit) }
+
+  // This comes after every handler, and does nothing unless one has changed the position.
+  Saves.offer(app.position())
 }
 
 fn box_and_legend(game: Game) {
@@ -70,6 +76,7 @@ fn heading(app: App) {
   ui.with_size(height: :fixed(1), (columns, _) => ui.row(gap: 2, () => {
     ui.label("{app.current + 1}. {app.puzzle().title}", style: Style { bold: true })
     ui.label("{size.x}×{size.y}×{size.z}×{size.w}", style: muted)
+    if Saves.has_failed() { ui.label("Not saved", style: bad) }
     ui.spacer()
     if columns >= wide_columns { progress_dots(app) } else { ui.label("? help", style: muted) }
   }))

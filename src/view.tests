@@ -1,4 +1,5 @@
 // A Session runs the view with no terminal.
+import ./autosave { Outbox }
 import ./screen_reader { cells_marked, marks_on }
 import ./space { Point }
 
@@ -8,6 +9,9 @@ const right = "\x1b[C"
 const left = "\x1b[D"
 const escape = "\x1b"
 const first_solution = " {right} d "
+
+// Nothing can be saved here. sittings.tests has the games that are.
+with Saves = Outbox(App.new().position(), can_save: false)
 
 type Player { app: App, session: ui.Session, effort: Size = effort_per_frame }
 

@@ -1,0 +1,183 @@
+// These tests play one sitting after another with the real main, on a simulated machine.
+import server/scenarios {
+  HostProcess, becomes_true, read_file_bytes, set_disk_fault, start_command, wait, write_file,
+}
+import sim
+import extra/tui
+import ./app { App, Position }
+import ./block { Block }
+import ./main
+import ./save_format
+import ./space { Point }
+
+const right = "\x1b[C"
+const ctrl_c = "\x03"
+const game_path = "/state/pack4d/game"
+const not_saved = "Not saved"
+const damage = "The saved game was damaged, and has been set aside."
+
+fn on_new_machine(scene: fn()) {
+  scenarios.run(main.main, autostart: false, settings: ["XDG_STATE_HOME=/state"], scene)
+}
+
+// One run of the program.
+type Sitting { process: HostProcess }
+
+fn Sitting.new() -> Sitting { Sitting { process: start_command("", has_terminal: true) } }
+
+fn Sitting.screen(self) -> Text {
+  var pane = tui.Pane.new(80, 24, 0)
+  _ = pane.push(@process.terminal_output().bytes)
+  pane.frame(0).text()
+}
+
+fn sit_down() -> Sitting {
+  sitting = Sitting()
+  expect becomes_true(1s, () => sitting.screen().contains("Blocks"))
+  sitting
+}
+
+// Types these keys, and returns the screen a moment later.
+fn Sitting.press(self, typed: Str) -> Text {
+  @process.type_text(typed)
+  wait(100ms)
+  @screen()
+}
+
+fn Sitting.end_with(self, typed: Str) -> Int? {
+  @process.type_text(typed)
+  @process.wait_for_exit(1s)
+}
+
+fn saved_bytes() -> List<u8> { read_file_bytes(game_path) else panic("nothing is saved") }
+
+fn saved_game() -> App { save_format.decode(saved_bytes()) else panic("it's damaged") }
+
+test "however the program ends, the game comes back" with scenarios {
+  on_new_machine(() => {
+    first = sit_down()
+    ending = each("kill", "power cut", "Ctrl-C", "SIGTERM", "hangup")
+    is_sudden = ending is "kill" | "power cut"
+
+    // With this, the first change is still being saved when the last is shown.
+    if not is_sudden { set_disk_fault(:slow(200ms)) }
+    _ = first.press("p")
+    first.process.type_text("B4ds D N5d ")
+    expect becomes_true(1s, () => first.screen().contains("│ N "))
+    before = first.screen()
+    if is_sudden { wait(1s) }
+    match ending {
+      "kill" => first.process.signal(:kill)
+      "power cut" => scenarios.power_loss()
+      "Ctrl-C" => first.process.type_text(ctrl_c)
+      "SIGTERM" => first.process.signal(:term)
+      else => first.process.signal(:hup)
+    }
+
+    code = first.process.wait_for_exit(2s)
+    expect code is not none and (code == 130) == (ending == "Ctrl-C")
+    set_disk_fault(:ok)
+    second = sit_down()
+    expect second.screen() == before and not before.contains(not_saved)
+    for name in ["N", "D", "B"] { expect second.press("u").contains("{name} fits here.") }
+  })
+}
+
+test "a change that's typed along with Ctrl-C is saved" with scenarios {
+  on_new_machine(() => {
+    expect sit_down().end_with(" {ctrl_c}") == 130
+    expect saved_game().game().board.placed == [0]
+  })
+}
+
+test "a plan is saved as soon as it's found" with scenarios {
+  on_new_machine(() => {
+    expect sit_down().press("h").contains("Hint: A goes")
+    expect saved_game().position().games[0].latest_plan is not none
+  })
+}
+
+test "keys don't wait for a disk that has hung" with scenarios {
+  on_new_machine(() => {
+    sitting = sit_down()
+    set_disk_fault(:stalled("/state/pack4d"))
+    expect sitting.press(" ").contains("B overlaps A.")
+    expect sitting.press("{right} d").contains("C fits here.")
+    set_disk_fault(:ok)
+    wait(1s)
+    expect saved_game().game().board.placed == [0, 1]
+  })
+}
+
+test "whatever fails during a save, the game comes back in a position that it had" with scenarios {
+  set_time_limit(120s)
+  on_new_machine(() => {
+    first = sit_down()
+    _ = first.press(" ")
+    var had: List<Position> = [saved_game().position()], model = saved_game()
+    model.game().slide(:x, is_backward: false)
+    had.push(model.position())
+    model.game().set_down_or_lift()
+    had.push(model.position())
+    simulate(() => {
+      for typed in [right, " "] {
+        first.process.type_text(typed)
+        wait(1s)
+      }
+    })
+
+    scenarios.power_loss()
+    expect had.has(saved_game().position())
+    screen = sit_down().screen()
+    expect not screen.contains(damage) and not screen.contains(not_saved)
+  })
+}
+
+test "of the copies that start together, just one saves" with scenarios {
+  set_time_limit(120s)
+  on_new_machine(() => {
+    copies = simulate(only: [], () => {
+      sim.set_max_delay(10ms)
+      started = List.filled_by(3, _ => Sitting())
+      for index, sitting in started {
+        wait(1s)
+        sitting.process.type_text("{["A", "B", "C"][index]} ")
+      }
+
+      started
+    })
+
+    wait(2s)
+    savers = copies.filter(sitting => not sitting.screen().contains(not_saved))
+    expect savers.size == 1
+    expect saved_game().game().board.placed == [Size(copies.find(savers[0]) else panic("it's one"))]
+  })
+}
+
+test "a well-formed game that breaks a rule is set aside" with scenarios {
+  on_new_machine(() => {
+    var position = App.new().position()
+    if each(true, false) {
+      edit block = position.games[6].blocks[0]
+      far_side = block.extent().x - 1
+      block = Block(block.cells.map(cell => Point { ..cell, x: far_side - cell.x }))
+    } else {
+      position.games[0].placed = [0, 1]
+    }
+
+    position.current = 1
+    saved = save_format.encode(position)
+    write_file(game_path, saved)
+    sitting = sit_down()
+    expect sitting.screen().contains(damage) and sitting.screen().contains("1. Two Slices")
+    expect read_file_bytes("/state/pack4d/damaged-1") == saved
+    expect not sitting.press(each("x", "{right}", "\x1b")).contains(damage)
+  })
+}
+
+test "a run with no terminal doesn't set a damaged game aside unseen" with scenarios {
+  on_new_machine(() => {
+    write_file(game_path, "nonsense")
+    expect scenarios.run_command("").exit_code == 1 and saved_bytes() == "nonsense".bytes
+  })
+}

@@ -94,8 +94,10 @@ pub fn App.think(edit self, effort: Size, now: Duration) {
   @game().think(effort, @time_open(@current, now))
 }
 
-// Whether any puzzle, open or not, has a block set down.
-pub fn App.has_block_down(self) -> Bool { @games.any(game => not game.board.placed.is_empty()) }
+// Whether any puzzle, open or not, has a block set down or has been solved.
+pub fn App.has_progress(self) -> Bool {
+  @games.any(game => game.is_solved or not game.board.placed.is_empty())
+}
 
 // Whether each puzzle has been solved.
 pub fn App.progress(self) -> List<Bool> {

@@ -6,7 +6,7 @@ import ./store { Store }
 const became_due = tasks.Notify.new()
 pub const finished = tasks.Notify.new()
 
-pub shared port Saves = Outbox { offer, start, finish, is_busy, is_up_to_date, has_failed }
+pub shared port Saves = Outbox { offer, insist, start, finish, is_busy, is_up_to_date, has_failed }
 
 // What the screen's task and the saving task share. Changes that come during a save go together in
 // the next one.
@@ -38,6 +38,12 @@ pub fn Outbox.offer(edit self, take position: Position) {
   became_due.wake_all()
 }
 
+// Asks for a save even if nothing has changed, since the last may have failed or been deleted.
+fn Outbox.insist(edit self) {
+  @is_due = @can_save
+  became_due.wake_all()
+}
+
 fn Outbox.start(edit self) -> Position? {
   if not @is_due { return none }
   @is_due = false
@@ -63,6 +69,14 @@ pub fn Outbox.has_failed(self) -> Bool { @saved is none }
 
 // Waits until every change so far has been saved, or has failed to be.
 pub fn catch_up() { _ = finished.wait_until(() => not Saves.is_busy()) }
+
+// Waits for a save of this position, and returns whether it worked.
+pub fn save_now(position: Position) -> Bool {
+  Saves.offer(position)
+  Saves.insist()
+  catch_up()
+  Saves.is_up_to_date()
+}
 
 // Saves what `play` offers while it runs, and then the game as it has left it. Call this under
 // `with Saves`.

@@ -8,12 +8,14 @@ import ./app { App, Position }
 import ./block { Block }
 import ./main
 import ./save_format
+import ./screen_reader { cells_marked }
 import ./space { Point }
 
 const right = "\x1b[C"
 const ctrl_c = "\x03"
 const game_path = "/state/pack4d/game"
 const not_saved = "Not saved"
+const question = "Quit and lose your progress?"
 const damage = "The saved game was damaged, and has been set aside."
 
 fn on_new_machine(scene: fn()) {
@@ -179,5 +181,162 @@ test "a run with no terminal doesn't set a damaged game aside unseen" with scena
   on_new_machine(() => {
     write_file(game_path, "nonsense")
     expect scenarios.run_command("").exit_code == 1 and saved_bytes() == "nonsense".bytes
+  })
+}
+
+test "q asks nothing, and the game comes back with its order and its dots" with scenarios {
+  on_new_machine(() => {
+    first = sit_down()
+    before = first.press(" {right} d n 1")
+    expect first.end_with("q") == 0 and not first.process.terminal_output().contains(question)
+    second = sit_down()
+    expect second.screen() == before and before.contains("2. The") and before.contains("● ◉ ○")
+    expect second.press("p").contains("The box is full")
+    for name in ["C", "B", "A"] {
+      screen = second.press("u")
+      expect screen.contains("{name} fits here.") and not screen.contains("is full")
+    }
+
+    expect second.press("n").contains("● ◉ ○")
+  })
+}
+
+test "no help page or question is showing on return" with scenarios {
+  on_new_machine(() => {
+    first = sit_down()
+    before = first.press(" ")
+    (typed, code) = each(("?q", 0), ("r{ctrl_c}", 130))
+    expect first.end_with(typed) == code and sit_down().screen() == before
+  })
+}
+
+test "no hint is shown on return, but h goes on with no new search" with scenarios {
+  set_time_limit(120s)
+  on_new_machine(() => {
+    first = sit_down()
+    _ = first.press("ph")
+    expect becomes_true(5s, () => first.screen().contains("Hint: A goes"))
+    marked = cells_marked(first.press("f h"), Point(3, 3, 3, 3), '◆')
+    expect first.end_with("q") == 0
+    second = sit_down()
+    expect not second.screen().contains("◆")
+    screen = second.press("h")
+    expect screen.contains("Hint: B goes")
+      and cells_marked(screen, Point(3, 3, 3, 3), '◆') == marked
+    expect not second.process.terminal_output().contains("Searching")
+  })
+}
+
+test "a puzzle that's started again comes back so, and is still solved" with scenarios {
+  on_new_machine(() => {
+    first = sit_down()
+    start = first.screen()
+    expect first.press("{right}1r") == start
+    expect first.press("n p {right} d r").contains("Start this puzzle again?")
+    expect first.press("nry") == start and first.end_with("q") == 0
+    second = sit_down()
+    expect second.screen() == start
+    screen = second.press("n")
+    expect screen.contains("B overlaps A.") and screen.contains("● ◉ ○")
+  })
+}
+
+test "a second copy shows the game, but never saves" with scenarios {
+  on_new_machine(() => {
+    first = sit_down()
+    before = first.press(" ")
+    second = sit_down()
+    expect second.screen().contains("B overlaps A.") and second.screen().contains(not_saved)
+    expect not first.screen().contains(not_saved) and first.end_with("q") == 0
+    expect second.press("{right} q").contains(question) and second.end_with("y") == 0
+    expect sit_down().screen() == before
+  })
+}
+
+test "damaged games are kept byte for byte, and a block that sticks out isn't damage"
+    with scenarios {
+  on_new_machine(() => {
+    expect sit_down().end_with("3q") == 0
+    second = sit_down()
+    expect second.screen().contains("A sticks out of the box along w.")
+    expect not second.screen().contains(damage) and second.end_with("q") == 0
+
+    whole = saved_bytes()
+    damaged: List<List<u8>> = [whole[..whole.size / 2], []]
+    for contents in damaged {
+      write_file(game_path, contents)
+      sitting = sit_down()
+      expect sitting.screen().contains(damage) and sitting.screen().contains("A fits here.")
+      expect not sitting.press(" ").contains(damage) and sitting.end_with("q") == 0
+    }
+
+    for index, contents in damaged {
+      expect read_file_bytes("/state/pack4d/damaged-{index + 1}") == contents
+    }
+  })
+}
+
+test "with a file in place of the folder, the game is played but not saved" with scenarios {
+  on_new_machine(() => {
+    write_file("/state", "a file")
+    first = sit_down()
+    expect first.screen().contains(not_saved)
+    screen = first.press("p")
+    expect screen.lines()[0].contains("12. Eighty-One  3×3×3×3  Not saved")
+    expect screen.count("○") == 11 and screen.count("┘") == 9
+    expect screen.contains("Tab   pick a block") and screen.contains("q     quit")
+    expect first.end_with("{right}q") == 0
+    second = sit_down()
+    expect second.press(" q").contains(question) and second.end_with("y") == 0
+    expect read_file_bytes("/state") == "a file".bytes
+  })
+}
+
+test "a full disk keeps the last good save, and the next change tries again" with scenarios {
+  on_new_machine(() => {
+    first = sit_down()
+    _ = first.press(" ")
+    set_disk_fault(:full)
+    expect first.press("{right} ").contains(not_saved) and saved_game().game().board.placed == [0]
+    expect first.press("q").contains(question)
+    _ = first.press("n")
+    set_disk_fault(:ok)
+    expect not first.press("d").contains(not_saved) and first.end_with("q") == 0
+    expect saved_game().game().board.placed == [0, 1]
+      and sit_down().screen().contains("C fits here.")
+  })
+}
+
+test "a save that failed is tried again as the program ends" with scenarios {
+  on_new_machine(() => {
+    sitting = sit_down()
+    set_disk_fault(:full)
+    expect sitting.press(" ").contains(not_saved)
+    set_disk_fault(:ok)
+    (typed, code) = each(("q", 0), (ctrl_c, 130))
+    expect sitting.end_with(typed) == code and saved_game().game().board.placed == [0]
+  })
+}
+
+test "q saves a game whose file has been deleted meanwhile" with scenarios {
+  on_new_machine(() => {
+    sitting = sit_down()
+    _ = sitting.press(" ")
+    scenarios.remove_file(game_path)
+    expect sitting.end_with("q") == 0 and saved_game().game().board.placed == [0]
+  })
+}
+
+test "whatever fails, q quits without asking only if the game is safe" with scenarios {
+  set_time_limit(120s)
+  on_new_machine(() => {
+    sitting = sit_down()
+    code = simulate(() => {
+      _ = sitting.press(" ")
+      sitting.end_with("{right} q")
+    })
+
+    scenarios.power_loss()
+    if code == 0 { expect saved_game().game().board.placed == [0, 1] }
   })
 }

@@ -172,6 +172,7 @@ test "a narrow heading keeps the title and the way to help" {
   var player = Player((45, 14))
   heading_line = player.press("").lines()[0]
   expect heading_line.contains("1. Two Slices  3×2×2×1") and heading_line.contains("? help")
+  expect heading_line.contains("Not saved")
   expect screen_after("{first_solution}n").contains("● ◉ ○")
 }
 
@@ -430,6 +431,12 @@ test "q asks first if a block is set down, even in another puzzle" {
   expect player.session.has_quit()
 }
 
+test "q asks first if a puzzle is solved, though its box has been cleared" {
+  var player = Player()
+  expect player.press("{first_solution}{each("uuu", "ryn")}q").contains(question)
+  expect not player.session.has_quit()
+}
+
 test "q on the help page asks about a full box, and going on leads back to the help" {
   var player = Player()
   help_page = player.press("{first_solution}?")
@@ -480,7 +487,7 @@ fn player_after(number: u8, choices: Choices) -> Player {
 test "while a block is down, only y at the question quits" (number: u8, choices: Choices) {
   set_time_limit(120s)
   var player = player_after(number, choices)
-  can_lose = player.app.games.any(game => game.board.placed.size > 0)
+  can_lose = player.app.games.any(game => game.board.placed.size > 0 or game.is_solved)
   for typed in every_key() {
     var trial = copy player
     _ = trial.press(typed)

@@ -1,5 +1,6 @@
 // Plays the built program, PROGRAM, on a terminal of its own. This shows what a simulated clock
-// can't: that hints in the largest box arrive in time, and that a long search really stops.
+// can't: that hints in the largest box arrive in time, and that a long search really stops, even in
+// a later sitting.
 import exec
 import net
 import settings
@@ -39,7 +40,8 @@ fn run_out_of_time(terminal: net.Conn, edit screen: tui.Pane, time_away: Duratio
   if taken > time_limit * 2 { panic("it searched for {taken}") }
 }
 
-fn main() {
+// Starts the program, with its game kept in this script's own folder, and plays until it has quit.
+fn sit<E>(play: fn(net.Conn, edit tui.Pane) fails E) {
   program = settings.program("PROGRAM") else panic("PROGRAM isn't set")
   options = exec.Start {
     input: :terminal,
@@ -53,6 +55,14 @@ fn main() {
   :started(child) = exec.start(program, options) else panic("it didn't start")
   terminal = Exec.stream(child, :input) else panic("it has no terminal")
   var screen = tui.Pane.new(80, 24, 0)
+  play(terminal, edit screen)
+
+  // Read to the end, since it can't end while the terminal's buffer is full.
+  while tasks.limit_waits(10s, () => terminal.next()) is not none {}
+  if not exec.wait_for_end(child) is :exited(0) { panic("it didn't end cleanly") }
+}
+
+fn search_in_vain(terminal: net.Conn, edit screen: tui.Pane) {
   wait_for(terminal, edit screen, "A fits here.")
   terminal.add(" ".bytes)
   wait_for(terminal, edit screen, "B overlaps A.")
@@ -63,6 +73,13 @@ fn main() {
   wait_for(terminal, edit screen, "12. Eighty-One")
   run_out_of_time(terminal, edit screen, time_away: 6s)
   run_out_of_time(terminal, edit screen, time_away: 0s)
+  terminal.add("q".bytes)
+}
+
+fn search_afresh_and_fill_the_box(terminal: net.Conn, edit screen: tui.Pane) {
+  // This advice is shown only if nothing is said of a search.
+  wait_for(terminal, edit screen, "Three cells every way.")
+  run_out_of_time(terminal, edit screen, time_away: 0s)
 
   terminal.add("uu".bytes)
   for name in "ABCDEFGHIJKLMN".chars {
@@ -72,11 +89,24 @@ fn main() {
   }
 
   wait_for(terminal, edit screen, "The box is full!")
+
+  // A second copy can't save, so its q asks first.
+  sit(quit_second_copy)
+  terminal.add("q".bytes)
+}
+
+fn quit_second_copy(terminal: net.Conn, edit screen: tui.Pane) {
+  wait_for(terminal, edit screen, "Not saved")
   terminal.add("q".bytes)
   wait_for(terminal, edit screen, "Quit and lose your progress?")
   terminal.add("y".bytes)
+}
 
-  // Read to the end, since it can't end while the terminal's buffer is full.
-  while tasks.limit_waits(10s, () => terminal.next()) is not none {}
-  if not exec.wait_for_end(child) is :exited(0) { panic("it didn't end cleanly") }
+fn main() {
+  sit(search_in_vain)
+  sit(search_afresh_and_fill_the_box)
+  sit((terminal, edit screen) => {
+    wait_for(terminal, edit screen, "The box is full!")
+    terminal.add("q".bytes)
+  })
 }

@@ -274,7 +274,11 @@ pub fn Block.can_become(self, target: Block, size: Point) -> Bool {
 
   for turns in orientations.all.turn_lists {
     turned = @after_turns(turns)
-    if turned.moved(corner.minus(turned.corner())).nudged_into(size) == target { return true }
+    slid = turned.moved(corner.minus(turned.corner()))
+    prove is_congruent(self, slid)
+    nudged = slid.nudged_into(size)
+    prove is_congruent(self, nudged)
+    if nudged == target { return true }
   }
 
   false

@@ -1,7 +1,10 @@
 # Notes
 
 ## Open questions
-None.
+- Does a copy that never saves count as "another copy running"? I took the ticket at its word, so it
+  does. If the first copy has ended and the second is still open, a third says "Not saved" too.
+- Should q ask when its save fails, but nothing has changed since the last good one? It does, if any
+  block is set down or any puzzle is solved, since it can't be sure that the last one is still there.
 
 ## Rules that must always hold
 1. Every puzzle can be finished with the slides and turns that I have.
@@ -44,12 +47,12 @@ None.
 - When q or r asks first, every key but y, n, Esc and Ctrl-C does nothing, even Y and Ctrl-Z.
 - "The box is full" is said only while the open box is full, even if every puzzle is solved.
 - Keys don't wait for a save, except for those that end or suspend the program.
-- q always writes the game, even if nothing has changed. So on a full disk it asks.
+- q always writes the game, even if nothing has changed.
 - A failed save is tried again at the next change, at q and as the program ends, and not on a timer.
 - A saved game is also damaged if its checksum is wrong, or if it has anything else that play can't
   lead to, such as a loose block beyond the walls or a hint's plan that doesn't fill the box.
 - The words about damage take the place of the advice. They're shown only if the game was set
   aside, so a second copy that finds a damaged one just starts a new game and says "Not saved".
 - A saved game that's a link, a folder or a pipe counts as one that can't be read.
-- On a disk that has no locks, every copy acts as a second copy.
+- A copy that can't make the lock file or take its locks acts as a second copy.
 - Quitting exits with 0, Ctrl-C with 130, and having no terminal with 1.

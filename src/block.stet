@@ -275,9 +275,8 @@ pub fn Block.can_become(self, target: Block, size: Point) -> Bool {
   for turns in orientations.all.turn_lists {
     turned = @after_turns(turns)
     slid = turned.moved(corner.minus(turned.corner()))
-    prove is_congruent(self, slid)
     nudged = slid.nudged_into(size)
-    prove is_congruent(self, nudged)
+    prove is_congruent(self, nudged)  // Neither the turns nor the slides have bent it.
     if nudged == target { return true }
   }
 

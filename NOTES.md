@@ -1,10 +1,14 @@
 # Notes
 
 ## Open questions
-- Does a copy that never saves count as "another copy running"? I took the ticket at its word, so it
-  does. If the first copy has ended and the second is still open, a third says "Not saved" too.
-- Should q ask when its save fails, but nothing has changed since the last good one? It does, if any
-  block is set down or any puzzle is solved, since it can't be sure that the last one is still there.
+- What if no hint has shown me a place yet, and five seconds don't settle whether my block can stay,
+  but another place has been found? I show that place, as after an earlier hint, and don't say that
+  time ran out. So rule 5 is about a search that has found no place at all.
+- If I move the block, or pick another, and press h during a search, which cells count? The ticket
+  says that h carries that search on, so those of the h that began it. The next h after its answer
+  takes the new ones.
+- Does "where hints say", in rule 15, include a place that a newer hint has replaced? I took it that
+  it doesn't, since two hints may now belong to different full boxes.
 
 ## Rules that must always hold
 1. Every puzzle can be finished with the slides and turns that I have.
@@ -13,8 +17,8 @@
    only when the box is full. They come up only one at a time, when I lift one or take it back,
    unless I start the puzzle again with r and answer y.
 4. A hint is a place that I can reach, and it leads to a full box that keeps what I've set down.
-5. I'm told that something has to come out only if that's true. A search that runs out of time says
-   just that.
+5. I'm told that something has to come out only if that's true. A search that runs out of time with
+   no place to show says just that.
 6. The hint on the screen is about the box as it is now.
 7. I'm told that a search ran out of time only after it has had five seconds with its puzzle open.
 8. I come back to the blocks just as they were last saved, and no key but Ctrl-C, or y at a
@@ -25,6 +29,9 @@
 11. A saved game is never lost to a failed save, to a second copy, or because it couldn't be read.
 12. After a kill or a power cut, even during a save, I get a whole position that I really had.
 13. A puzzle is solved for good once its box has been full, and not before.
+14. Asking for a hint never moves, turns or sets down a block.
+15. Once a hint has shown me a place, and for as long as I set blocks down only where hints say, I'm
+    never told that a search ran out of time.
 
 ## Other rules
 - A turn is never refused. The block is nudged back inside the box, and if it's too long for that,
@@ -35,8 +42,11 @@
 - Setting a block down picks the next loose one. A placed block has to be lifted before it can move.
 - A hint is for the block in hand, or for the next loose one if that's placed. It stays while blocks
   hover, and goes as soon as one is set down or lifted.
-- The last plan that a hint found is used again for as long as it still works, with no new search,
-  even after r or in a later sitting.
+- If that block is on free cells when I press h, the hint is those cells, unless no full box has it
+  there or five seconds don't find one. In the second case, h on the same cells searches further.
+- Otherwise the newest hint's plan is used again for as long as it still works, even after r or in a
+  later sitting. That takes no search if the block overlaps, sticks out or is where the plan has it.
+- The ◆ cells aren't shown while a search runs, even if an earlier hint had a place for the block.
 - A search has five seconds from the h that starts or resumes it, and h while it runs adds nothing.
   Time spent suspended by Ctrl-Z doesn't count.
 - Only the search finds dead ends. There's no count of corners, edges and faces, though a few dead
@@ -47,7 +57,8 @@
 - When q or r asks first, every key but y, n, Esc and Ctrl-C does nothing, even Y and Ctrl-Z.
 - "The box is full" is said only while the open box is full, even if every puzzle is solved.
 - Keys don't wait for a save, except for those that end or suspend the program.
-- q always writes the game, even if nothing has changed.
+- q always writes the game, even if nothing has changed, and so it may ask if that fails.
+- A copy that never saves still counts as running, so one that starts beside it says "Not saved".
 - A failed save is tried again at the next change, at q and as the program ends, and not on a timer.
 - A saved game is also damaged if its checksum is wrong, or if it has anything else that play can't
   lead to, such as a loose block beyond the walls or a hint's plan that doesn't fill the box.

@@ -211,7 +211,7 @@ pub fn Game.ask_for_hint(edit self, now: Duration) {
   if edit @hint is some(asked) {
     asked.allow_more_time(now)
   } else {
-    @hint = Hint(@board, @latest_plan, now)
+    @hint = Hint(@board, @selected, @latest_plan, now)
   }
 }
 

@@ -68,6 +68,17 @@ fn Game.wait_for_hint(edit self) {
   while @is_thinking() { @think(100_000, 0s) }
 }
 
+// Asks for a hint that the latest plan has to answer. That takes a search only if the block is on
+// free cells where the plan doesn't have it, and then the search gets nowhere in its time.
+fn Game.fall_back_on_plan(edit self) {
+  plan = copy @latest_plan else panic("there's no plan")
+  @ask_for_hint(0s)
+  is_elsewhere = not @board.blocks[@selected].has_cells_of(plan[@selected])
+  expect @is_thinking() == (is_elsewhere and @board.refusal(@selected) is none)
+  @think(0, hint.time_limit)
+  expect @board.is_full() or @suggestion()?.target == plan[@selected]
+}
+
 test "following hints fills every box, in either order of the blocks" {
   set_time_limit(120s)
   var game = Game(each(puzzles.all).deal())
@@ -79,9 +90,9 @@ test "following hints fills every box, in either order of the blocks" {
     game.set_down_or_lift()
     expect game.board.placed.size == placed_count
 
-    // After the first search, its plan answers at once.
-    game.ask_for_hint(0s)
-    expect not game.is_thinking()
+    // After the first search, there's always a plan to answer with.
+    var asked = copy game
+    asked.fall_back_on_plan()
   }
 
   expect game.board.is_full() and game.hint is none
@@ -169,18 +180,18 @@ test "after any play, a game is restored just as it was" (number: u8, steps: Ste
   expect restored.is_solved == game.is_solved and restored.latest_plan == game.latest_plan
 }
 
-test "every puzzle is restored at each step of following its hints, and needs no new search" {
+test "every puzzle is restored at each step of following its hints, with its newest plan" {
   set_time_limit(120s)
   start = each(puzzles.all).deal()
   var game = Game(start)
   game.wait_for_hint()
   while game.suggestion() is some(suggested) {
     game = Game.restored(start, game.kept()) else panic("it was refused")
-    game.ask_for_hint(0s)
+    game.fall_back_on_plan()
     expect game.suggestion() == suggested
     game.follow_hint()
     game.set_down_or_lift()
-    game.ask_for_hint(0s)
+    game.wait_for_hint()
   }
 
   expect game.board.is_full() and Game.restored(start, game.kept())?.board == game.board

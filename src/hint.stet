@@ -1,4 +1,4 @@
-// One request for a hint: its search, its time limit and what it has found out.
+// One request for a hint: its searches, its time limit and what it has found out.
 import ./board { Board, is_hopeless }
 import ./exact_cover { Search }
 import ./packing { Plan }
@@ -7,11 +7,19 @@ pub const time_limit = 5s
 
 pub type Verdict = searching(until: Duration) | out_of_time | dead_end | plan(Plan)
 
+// A search on a copy of the board, which has the held block set down where it hovers.
+pub type Trial { board: Board, search: Search }
+
 pub type Hint {
-  // The position that the hint is about.
+  // The position that the hint is about, and the block that was in hand.
   pub readonly board: Board,
+  pub readonly held: Size,
   pub readonly verdict: Verdict,
+  // This looks for any full box, until one is known.
   pub readonly search: Search,
+  pub readonly best_plan: Plan?,
+  // This looks for one that leaves the held block where it is, until that's settled.
+  pub readonly trial: Trial?,
 }
   claim packing.is_search_from(@search, @board)
   // A plan can be followed to a full box that keeps what's placed.
@@ -20,17 +28,35 @@ pub type Hint {
   claim if @verdict is :dead_end { is_hopeless(@board) }
 
 // `earlier` is the last plan that was found. It's kept if it still works, so that a player who
-// follows hints is led to one box, and never meets a search that runs out of time.
-pub fn Hint.new(board: Board, earlier: Plan?, now: Duration) -> Hint {
+// follows hints always has a place to fall back on, and never hears that time ran out.
+pub fn Hint.new(board: Board, held: Size, earlier: Plan?, now: Duration) -> Hint {
+  require held < board.blocks.size
   claim result.board == board
   claim result.verdict is :plan(_) or result.verdict == :searching(now + time_limit)
 
-  verdict: Verdict = match earlier {
-    some(plan) if packing.leads_to_full_box(board, plan) => :plan(plan)
+  best_plan: Plan? = match earlier {
+    some(plan) if packing.leads_to_full_box(board, plan) => plan
+    else => none
+  }
+
+  trial = if leaves_in_place(best_plan, board, held) { none } else { start_trial(board, held) }
+  verdict: Verdict = match best_plan {
+    some(plan) if trial is none => :plan(plan)
     else => :searching(now + time_limit)
   }
 
-  Hint { board, verdict, search: packing.search_from(board) }
+  Hint { board, held, verdict, search: packing.search_from(board), best_plan, trial }
+}
+
+fn leaves_in_place(plan: Plan?, board: Board, held: Size) -> Bool {
+  plan is some(targets) and board.blocks[held].has_cells_of(targets[held])
+}
+
+// Returns none if the block overlaps another or sticks out.
+fn start_trial(board: Board, held: Size) -> Trial? {
+  var tried = board
+  tried.set_down(held) catch _ { return none }
+  Trial { search: packing.search_from(tried), board: tried }
 }
 
 // A search is out of time only once its deadline has come, and never runs on after that.
@@ -42,24 +68,44 @@ pub spec fn keeps_to_deadline(before: Verdict, after: Verdict, now: Duration) ->
   }
 }
 
-// Takes the search a little further, if it's running.
+// Takes each search that's running a little further.
 pub fn Hint.think(edit self, effort: Size, now: Duration) {
   claim @board == old @board
   claim keeps_to_deadline(old @verdict, @verdict, now)
 
   :searching(deadline) = @verdict else return
-  match @search.advance(effort) {
-    :found(cover) => {
-      plan = packing.plan_from(@board, cover)
-      if not packing.leads_to_full_box(@board, plan) { panic("the search's plan doesn't work") }
-      @verdict = :plan(plan)
+
+  // Either search may take minutes where the other takes a moment, so each has a turn.
+  if edit @trial is some(trial) {
+    match trial.search.advance(effort) {
+      :found(cover) => @best_plan = checked(@board, packing.plan_from(trial.board, cover))
+      :impossible => @trial = none
+      :unfinished => {}
     }
-    :impossible => {
-      proof packing.no_cover_is_hopeless(@search, @board)
-      @verdict = :dead_end
-    }
-    :unfinished => if now >= deadline { @verdict = :out_of_time }
   }
+
+  if @best_plan is none {
+    match @search.advance(effort) {
+      :found(cover) => @best_plan = checked(@board, packing.plan_from(@board, cover))
+      :impossible => {
+        proof packing.no_cover_is_hopeless(@search, @board)
+        @verdict = :dead_end
+        return
+      }
+      :unfinished => {}
+    }
+  }
+
+  if leaves_in_place(@best_plan, @board, @held) { @trial = none }
+  match @best_plan {
+    some(plan) => if @trial is none or now >= deadline { @verdict = :plan(plan) }
+    none => if now >= deadline { @verdict = :out_of_time }
+  }
+}
+
+fn checked(board: Board, take plan: Plan) -> Plan {
+  if not packing.leads_to_full_box(board, plan) { panic("the search's plan doesn't work") }
+  plan
 }
 
 // The search has all of its work still, and a new deadline if it had run out of time.

@@ -3,8 +3,13 @@ import ./puzzles
 
 const plenty = 10_000_000
 
+// Asks about the first loose block.
+fn ask(board: Board, earlier: Plan?, now: Duration) -> Hint {
+  Hint(board, board.loose()[0], earlier, now)
+}
+
 fn finished(board: Board, earlier: Plan? = none) -> Verdict {
-  var hint = Hint(board, earlier, 0s)
+  var hint = ask(board, earlier, 0s)
   hint.think(plenty, 0s)
   hint.verdict
 }
@@ -25,7 +30,7 @@ test "an open position has a plan, and a blocked one doesn't" {
 
 test "a search that runs out of time says so, whether or not there's a way" {
   (board, has_way) = each((puzzles.all[8].deal(), true), (blocked(), false))
-  var hint = Hint(board, none, 10s)
+  var hint = ask(board, none, 10s)
   hint.think(0, 14999ms)
   expect hint.verdict == :searching(15s)
   hint.think(0, 15s)
@@ -41,7 +46,7 @@ test "a search that runs out of time says so, whether or not there's a way" {
 
 test "more time carries on from where the search stopped" {
   board = puzzles.all[8].deal()
-  var hint = Hint(board, none, 0s), now = 0s, rounds = 0
+  var hint = ask(board, none, 0s), now = 0s, rounds = 0
   while hint.verdict is not :plan(_) {
     hint.allow_more_time(now)
     now += time_limit
@@ -53,8 +58,26 @@ test "more time carries on from where the search stopped" {
   expect rounds > 1 and hint.verdict == finished(board)
 }
 
+test "an earlier plan gives way to one that leaves the block where it is" {
+  puzzle = puzzles.all[0]
+  var board = puzzle.deal()
+  board.slide(0, :z, false)
+  expect finished(board, puzzle.solution()) is :plan(plan) and plan[0].has_cells_of(board.blocks[0])
+}
+
+test "if time doesn't settle whether the block can stay, the earlier plan is the answer" {
+  puzzle = puzzles.all[0]
+  var board = puzzle.deal()
+  board.slide(0, :z, false)
+  var hint = ask(board, puzzle.solution(), 10s)
+  hint.think(0, 14999ms)
+  expect hint.verdict == :searching(15s)
+  hint.think(0, 15s)
+  expect hint.verdict == :plan(puzzle.solution())
+}
+
 test "an earlier plan is kept only while it works" {
   puzzle = puzzles.all[0]
-  expect Hint(puzzle.deal(), puzzle.solution(), 0s).verdict == :plan(puzzle.solution())
+  expect ask(puzzle.deal(), puzzle.solution(), 0s).verdict == :plan(puzzle.solution())
   expect finished(blocked(), puzzle.solution()) == :dead_end
 }

@@ -244,6 +244,56 @@ test "every box is filled by setting each block down on the ◆ cells, at any si
   expect marks_on(screen, size) == filled and screen.contains("The box is full!")
 }
 
+// Asks for a hint, which has to be just the cells that this block is on, and returns those.
+fn Player.expect_to_stay(edit self, name: Char) -> Set<Point> {
+  before = copy @app.game().board
+  screen = @wait_for_hint()
+  game = @app.game()
+  marked = cells_marked(screen, before.size, '◆')
+  expect game.board == before and letter(game.selected) == name
+  expect marked == Set.of(before.blocks[game.selected].cells)
+  expect screen.contains("Hint: {name} goes on the ◆ cells. It's there now, so set it down.")
+  marked
+}
+
+test "hints leave each block of the first puzzle where it's been lined up" {
+  var player = Player()
+  marked = player.expect_to_stay('A')
+  expect marked.size == 3 and marked.all(cell => cell.z == 0)
+  screen = player.press("")
+  expect player.press("f") == screen
+  _ = player.press(" {right}")
+  _ = player.expect_to_stay('B')
+  _ = player.press(" d")
+  _ = player.expect_to_stay('C')
+  expect player.press(" ").contains("The box is full!")
+}
+
+test "if the block in hand is set down, a hint leaves the next loose one where it is" {
+  var player = Player()
+  expect player.press("n dA").contains("A is set down.")
+  _ = player.expect_to_stay('B')
+  expect player.app.game().board.placed == [0]
+}
+
+test "a block that overlaps another is sent elsewhere" {
+  var player = Player()
+  _ = player.press(" ")
+  screen = player.wait_for_hint()
+  expect screen.contains("B overlaps A.")
+  expect screen.contains(
+    "Hint: B goes on the ◆ cells. Slide it with →, or press f to move it there."
+  )
+}
+
+test "a block on free cells that lead nowhere is sent elsewhere, and the box isn't a dead end" {
+  var player = Player()
+  _ = player.press("4{right}")
+  screen = player.wait_for_hint()
+  expect screen.contains("A fits here.") and screen.contains("Hint: A goes")
+  expect not screen.contains("It's there now")
+}
+
 test "a hint is drawn only in its own puzzle, and is still there on return" {
   var player = Player()
   hinted = player.wait_for_hint()

@@ -1,7 +1,7 @@
 // Every puzzle's game, so that the player can leave one and come back to it.
 import json { Json }
 import ./game { Game, Kept }
-import ./hint { carries_on, keeps_to_deadline }
+import ./hint { carries_on, is_about, keeps_to_deadline }
 import ./puzzles { Puzzle }
 
 pub type App {
@@ -78,7 +78,8 @@ pub fn App.open_next(edit self, is_backward: Bool, now: Duration) {
 }
 
 pub fn App.ask_for_hint(edit self, now: Duration) {
-  claim if (old self).game().hint is some(before) {
+  claim if (old self).game().hint is some(before)
+      and (before.verdict is not :plan(_) or is_about(before, @game().board, @game().selected)) {
     @game().hint is some(after) and carries_on(before, after, @time_open(@current, now))
   }
 

@@ -4,7 +4,7 @@ import ./board {
   Board, is_filled, is_hopeless, is_on_free_cells, keeps_placed, moves_no_placed, moves_nothing,
   moves_only,
 }
-import ./hint { Hint, carries_on, keeps_to_deadline }
+import ./hint { Hint, carries_on, is_about, keeps_to_deadline }
 import ./packing { Plan }
 import ./space { Axis, Turn }
 
@@ -202,13 +202,17 @@ pub fn Game.ask_for_hint(edit self, now: Duration) {
 
   claim @board.is_placed(old @selected) or @selected == old @selected
 
-  // Asking again never starts the search over.
-  claim if old @hint is some(before) { @hint is some(after) and carries_on(before, after, now) }
+  // Asking again never starts a search over, unless a place has been shown and it's now about
+  // another block or other cells.
+  claim if old @hint is some(before)
+      and (before.verdict is not :plan(_) or is_about(before, @board, @selected)) {
+    @hint is some(after) and carries_on(before, after, now)
+  }
 
   @pick_loose()
   if @board.is_placed(@selected) { return }
   @hinted = @selected
-  if edit @hint is some(asked) {
+  if edit @hint is some(asked) and not asked.is_outdated(@board, @selected) {
     asked.allow_more_time(now)
   } else {
     @hint = Hint(@board, @selected, @latest_plan, now)

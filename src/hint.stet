@@ -108,17 +108,37 @@ fn checked(board: Board, take plan: Plan) -> Plan {
   plan
 }
 
-// The search has all of its work still, and a new deadline if it had run out of time.
-pub spec fn carries_on(before: Hint, after: Hint, now: Duration) -> Bool {
-  after.board == before.board
-    and after.search == before.search
-    and after.verdict
-      == if before.verdict is :out_of_time { :searching(now + time_limit) } else { before.verdict }
+// The hint was asked for with this block in hand, just where it is on this board.
+pub spec fn is_about(hint: Hint, board: Board, held: Size) -> Bool {
+  hint.held == held and held < board.blocks.size and hint.board.blocks[held] == board.blocks[held]
 }
 
-// Lets a search that ran out of time carry on from where it stopped.
+// Whether asking with this block in hand calls for a new hint. It does only once this one has shown
+// a place, so an unfinished search is never started over.
+pub fn Hint.is_outdated(self, board: Board, held: Size) -> Bool {
+  require held < board.blocks.size
+
+  @verdict is :plan(_) and (held != @held or board.blocks[held] != @board.blocks[held])
+}
+
+// The searches have all of their work still, and a new deadline if time had stopped either.
+pub spec fn carries_on(before: Hint, after: Hint, now: Duration) -> Bool {
+  was_stopped =
+    before.verdict is :out_of_time or before.verdict is :plan(_) and before.trial is not none
+  after.board == before.board
+    and after.held == before.held
+    and after.search == before.search
+    and after.best_plan == before.best_plan
+    and after.trial == before.trial
+    and after.verdict == if was_stopped { :searching(now + time_limit) } else { before.verdict }
+}
+
+// Lets a search that ran out of time carry on from where it stopped, even if a plan stood in for
+// its answer.
 pub fn Hint.allow_more_time(edit self, now: Duration) {
   claim carries_on(old self, self, now)
 
-  if @verdict is :out_of_time { @verdict = :searching(now + time_limit) }
+  if @verdict is :out_of_time or @verdict is :plan(_) and @trial is not none {
+    @verdict = :searching(now + time_limit)
+  }
 }

@@ -227,6 +227,24 @@ test "no hint is shown on return, but h goes on with no new search" with scenari
   })
 }
 
+test "a later sitting goes on from the newest hint" with scenarios {
+  on_new_machine(() => {
+    size = Point(3, 2, 2, 1)
+    first = sit_down()
+    if each(false, true) { expect first.press("h").contains("It's there now") }
+    stayed = first.press("dh")
+    marked = cells_marked(stayed, size, '◆')
+    expect stayed.contains("It's there now") and marked.size == 3
+    expect marked.all(cell => cell.z == 1)
+    expect first.press("3").contains("A sticks out of the box along w.")
+    expect first.end_with("q") == 0
+    second = sit_down()
+    expect second.press("h").contains("Turn it with")
+    expect cells_marked(second.screen(), size, '◆') == marked
+    expect not second.process.terminal_output().contains("Searching")
+  })
+}
+
 test "a puzzle that's started again comes back so, and is still solved" with scenarios {
   on_new_machine(() => {
     first = sit_down()

@@ -269,6 +269,61 @@ test "hints leave each block of the first puzzle where it's been lined up" {
   expect player.press(" ").contains("The box is full!")
 }
 
+test "each h prefers the cells that the block has been moved or turned to" {
+  var player = Player()
+  _ = player.press("n")
+  _ = player.expect_to_stay('A')
+  expect player.press("pp").contains("12. Eighty-One")
+  dealt = player.expect_to_stay('A')
+  _ = player.press(right)
+  slid = player.expect_to_stay('A')
+  expect slid == Set.of(dealt.map(cell => cell.plus(Axis.x.step(1))))
+  _ = player.press("1")
+  expect player.expect_to_stay('A') != slid
+}
+
+test "the ◆ cells stay behind when the block moves, until h is pressed again" {
+  var player = Player()
+  size = player.app.game().board.size
+  marked = player.expect_to_stay('A')
+  screen = player.press("d")
+  expect cells_marked(screen, size, '◆') == marked and screen.contains("Slide it with a,")
+  expect player.expect_to_stay('A') == Set.of(marked.map(cell => Point { ..cell, z: 1 }))
+}
+
+test "moving or picking a block during a search doesn't change the cells that it prefers" {
+  var player = Player { ..Player(), effort: 0 }
+  board = copy player.app.game().board
+  expect player.press(each("hd", "hdh", "hBhAdh")).contains("Searching")
+  if each(false, true) {
+    expect player.wait(5s).contains("out of time") and player.press("h").contains("Searching")
+  }
+
+  player.effort = effort_per_frame
+  expect cells_marked(player.wait(1ms), board.size, '◆') == Set.of(board.blocks[0].cells)
+}
+
+test "a hint falls back on the earlier place after five seconds, and h searches further" {
+  var player = Player()
+  size = player.app.game().board.size
+  marked = player.expect_to_stay('A')
+  player.effort = 0
+  _ = player.press("dh")
+  expect player.wait(3s).contains("Searching") and player.press("h").contains("Searching")
+  expect player.wait(1999ms).contains("Searching")
+  screen = player.wait(1ms)
+  expect cells_marked(screen, size, '◆') == marked and not screen.contains("out of time")
+  player.effort = effort_per_frame
+  expect player.expect_to_stay('A') != marked
+}
+
+test "h needs no new search once it has settled that the block can't stay" {
+  var player = Player()
+  _ = player.press("4{right}")
+  hinted = player.wait_for_hint()
+  expect player.press("h") == hinted
+}
+
 test "if the block in hand is set down, a hint leaves the next loose one where it is" {
   var player = Player()
   expect player.press("n dA").contains("A is set down.")

@@ -171,6 +171,34 @@ test "after any play, what a hint says is true of the box as it is" (number: u8,
   expect before.placed.all(index => game.board.blocks[index] == before.blocks[index])
 }
 
+type Rounds = List<(Steps, u16)> where it.size <= 8
+
+// Each search gets nowhere, or only a little way, before its time is up.
+test "a player who sets blocks down only where hints say never runs out of time" (
+  number: u8,
+  rounds: Rounds,
+) {
+  set_time_limit(120s)
+  start = puzzles.all[number % puzzles.all.size].deal()
+  var game = Game(start), now = 0s
+  game.wait_for_hint()
+  for (steps, effort) in rounds {
+    game.play(steps.filter(step => step is not :space))
+    if effort % 3 == 0 {
+      game = Game.restored(start, game.kept()) else panic("it was refused")
+    }
+
+    before = copy game.board
+    game.ask_for_hint(now)
+    now += hint.time_limit
+    game.think(effort, now)
+    expect game.board == before
+    expect game.board.is_full() or game.suggestion() is not none
+    game.follow_hint()
+    game.set_down_or_lift()
+  }
+}
+
 test "after any play, a game is restored just as it was" (number: u8, steps: Steps) {
   start = puzzles.all[number % puzzles.all.size].deal()
   var game = Game(start)

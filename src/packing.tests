@@ -1,4 +1,5 @@
 import random
+import ./hint { Hint }
 import ./puzzles
 
 // A plain model of the rules, which shares no code with the search. It makes rotations from their
@@ -148,6 +149,32 @@ test "after any placements, the search and the model agree" (number: u8, choices
     found = solved(board)
     expect (found is not none) == model_can_finish(board)
     if found is some(plan) { expect leads_to_full_box(board, plan) }
+    if board.is_full() { break }
+  }
+}
+
+test "a hint leaves a block where it is just if the model can finish from there" (
+  number: u8,
+  choices: [u16; 3],
+  has_earlier_plan: Bool,
+) {
+  set_time_limit(120s)
+  puzzle = puzzles.all[number % puzzles.all.size]
+  var board = nearly_solved(puzzle, 4)
+  for choice in choices {
+    index = board.loose()[choice % board.loose().size]
+    free = free_cells(board)
+    placements = model_placements(board.blocks[index], free)
+    if placements.is_empty() { break }
+    set_down_on(edit board, index, placements[choice / 4 % placements.size].map(at => free[at]))
+    var hovering = copy board
+    hovering.lift(index)
+
+    var asked = Hint(hovering, index, if has_earlier_plan { puzzle.solution() } else { none }, 0s)
+    while asked.verdict is :searching(_) { asked.think(100, 0s) }
+    stays = asked.verdict is :plan(plan) and plan[index].has_cells_of(board.blocks[index])
+    expect stays == model_can_finish(board)
+    expect (asked.verdict is :dead_end) == not model_can_finish(hovering)
     if board.is_full() { break }
   }
 }

@@ -438,6 +438,21 @@ test "a search has five seconds each time h sets it going, however long the game
   }
 }
 
+test "in the largest box, following hints never runs out of time, however slow the search is" {
+  set_time_limit(120s)
+  var player = Player()
+  _ = player.press("p")
+  _ = player.wait_for_hint()
+  player.effort = each(0, effort_per_frame)
+  for _ in player.app.puzzle().scramble {
+    _ = player.press("{right}{right}{down}{down}ddss")
+    expect player.wait_for_hint(frame_time: 2s).contains("goes on the ◆ cells.")
+    _ = player.press("f ")
+  }
+
+  expect player.press("").contains("The box is full!")
+}
+
 test "a search that's left at once gives its hint on return" {
   var player = Player()
   _ = player.press("phn")

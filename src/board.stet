@@ -90,6 +90,14 @@ pub spec fn is_hopeless(board: Board) -> Bool {
   every end: Board { not is_finish_of(end, board) }
 }
 
+// Some full box has this block just where it is now.
+pub spec fn can_stay(board: Board, index: Size) -> Bool {
+  opaque
+  index < board.blocks.size and any end: Board {
+    is_finish_of(end, board) and end.blocks[index] == board.blocks[index]
+  }
+}
+
 pub fn Board.new(size: Point, blocks: [Block]) -> Board {
   Board { size, dealt: blocks, blocks, placed: [] }
 }

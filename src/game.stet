@@ -4,7 +4,7 @@ import ./board {
   Board, is_filled, is_hopeless, is_on_free_cells, keeps_placed, moves_no_placed, moves_nothing,
   moves_only,
 }
-import ./hint { Hint, carries_on, is_about, keeps_to_deadline }
+import ./hint { Hint, carries_on, is_about, keeps_to_deadline, sends_away_needlessly }
 import ./packing { Plan }
 import ./space { Axis, Turn }
 
@@ -24,6 +24,14 @@ pub type Game {
   }
   // It says that something has to come out only if that's true of the box as it is now.
   claim if @hint is some(asked) and asked.verdict is :dead_end { is_hopeless(@board) }
+  // The plan that's kept for later hints is that of the newest one.
+  claim if @hint is some(asked) and asked.verdict is :plan(plan) { @latest_plan == plan }
+  // While that plan works, no hint runs out of time.
+  claim if @hint is some(asked) and @latest_plan is some(plan) {
+    if packing.leads_to_full_box(asked.board, plan) {
+      asked.best_plan is not none and asked.verdict is not :out_of_time
+    }
+  }
   // It's for a block that's still loose.
   claim if @hint is not none {
     @hinted < @board.blocks.size and not @board.is_placed(@hinted)
@@ -209,6 +217,11 @@ pub fn Game.ask_for_hint(edit self, now: Duration) {
     @hint is some(after) and carries_on(before, after, now)
   }
 
+  // Unless it carries a search on or repeats a dead end, it's about where the block is now.
+  claim if old @hint?.verdict is none | some(:plan(_)) and not @board.is_placed(@selected) {
+    @hint is some(after) and is_about(after, @board, @selected) and not sends_away_needlessly(after)
+  }
+
   @pick_loose()
   if @board.is_placed(@selected) { return }
   @hinted = @selected
@@ -225,6 +238,13 @@ pub fn Game.think(edit self, effort: Size, now: Duration) {
   claim @board == old @board
   claim if old @hint is some(before) {
     @hint is some(after) and keeps_to_deadline(before.verdict, after.verdict, now)
+  }
+
+  // Only running out of time makes it give up on a place that the block could stay in.
+  claim if old @hint is some(before) and before.verdict is :searching(until) and now < until {
+    @hint is some(after)
+      and is_about(after, before.board, before.held)
+      and not sends_away_needlessly(after)
   }
 
   edit asked = @hint else return

@@ -1,5 +1,6 @@
 // One request for a hint: its searches, its time limit and what it has found out.
-import ./board { Board, is_hopeless }
+import ./block { are_on_same_cells }
+import ./board { Board, can_stay, is_hopeless, is_on_free_cells }
 import ./exact_cover { Search }
 import ./packing { Plan }
 
@@ -9,6 +10,7 @@ pub type Verdict = searching(until: Duration) | out_of_time | dead_end | plan(Pl
 
 // A search on a copy of the board, which has the held block set down where it hovers.
 pub type Trial { board: Board, search: Search }
+  claim packing.is_search_from(@search, @board)
 
 pub type Hint {
   // The position that the hint is about, and the block that was in hand.
@@ -21,18 +23,41 @@ pub type Hint {
   // This looks for one that leaves the held block where it is, until that's settled.
   pub readonly trial: Trial?,
 }
+  claim @held < @board.blocks.size
   claim packing.is_search_from(@search, @board)
   // A plan can be followed to a full box that keeps what's placed.
   claim if @verdict is :plan(plan) { packing.leads_to_full_box(@board, plan) }
+  claim if @best_plan is some(plan) { packing.leads_to_full_box(@board, plan) }
+  // Time never runs out while there's a place to show.
+  claim if @verdict is :out_of_time { @best_plan is none }
+  claim if @verdict is :plan(plan) { @best_plan == plan }
+  // If the block can stay, the trial goes on until a plan leaves it there.
+  claim if can_stay(@board, @held) {
+    match @trial {
+      some(trial) => not is_hopeless(trial.board)
+      none => leaves_in_place(@best_plan, @board, @held)
+    }
+  }
   // A position is called hopeless only if it is, however little time the search had.
   claim if @verdict is :dead_end { is_hopeless(@board) }
+
+// The hint shows another place for the held block, though some full box has it where it is.
+pub spec fn sends_away_needlessly(hint: Hint) -> Bool {
+  hint.verdict is :plan(plan)
+    and can_stay(hint.board, hint.held)
+    and not are_on_same_cells(hint.board.blocks[hint.held], plan[hint.held])
+}
 
 // `earlier` is the last plan that was found. It's kept if it still works, so that a player who
 // follows hints always has a place to fall back on, and never hears that time ran out.
 pub fn Hint.new(board: Board, held: Size, earlier: Plan?, now: Duration) -> Hint {
   require held < board.blocks.size
-  claim result.board == board
+  claim result.board == board and result.held == held
   claim result.verdict is :plan(_) or result.verdict == :searching(now + time_limit)
+  claim not sends_away_needlessly(result)
+  claim if earlier is some(plan) and packing.leads_to_full_box(board, plan) {
+    result.best_plan == plan and (is_on_free_cells(board, held) or result.verdict == :plan(plan))
+  }
 
   best_plan: Plan? = match earlier {
     some(plan) if packing.leads_to_full_box(board, plan) => plan
@@ -54,6 +79,10 @@ fn leaves_in_place(plan: Plan?, board: Board, held: Size) -> Bool {
 
 // Returns none if the block overlaps another or sticks out.
 fn start_trial(board: Board, held: Size) -> Trial? {
+  require held < board.blocks.size
+  claim (result is not none) == is_on_free_cells(board, held)
+  claim if can_stay(board, held) { result is some(trial) and not is_hopeless(trial.board) }
+
   var tried = board
   tried.set_down(held) catch _ { return none }
   Trial { search: packing.search_from(tried), board: tried }
@@ -70,8 +99,10 @@ pub spec fn keeps_to_deadline(before: Verdict, after: Verdict, now: Duration) ->
 
 // Takes each search that's running a little further.
 pub fn Hint.think(edit self, effort: Size, now: Duration) {
-  claim @board == old @board
+  claim @board == old @board and @held == old @held
   claim keeps_to_deadline(old @verdict, @verdict, now)
+  claim old @best_plan is none or @best_plan is not none
+  claim if old @verdict is :searching(until) and now < until { not sends_away_needlessly(self) }
 
   :searching(deadline) = @verdict else return
 
@@ -79,7 +110,10 @@ pub fn Hint.think(edit self, effort: Size, now: Duration) {
   if edit @trial is some(trial) {
     match trial.search.advance(effort) {
       :found(cover) => @best_plan = checked(@board, packing.plan_from(trial.board, cover))
-      :impossible => @trial = none
+      :impossible => {
+        proof packing.no_cover_is_hopeless(trial.search, trial.board)
+        @trial = none
+      }
       :unfinished => {}
     }
   }

@@ -15,7 +15,8 @@ const explanation = "Fill the box with the blocks. The box has four dimensions, 
   + "the box.\n\n"
   + "A turn in xz swaps the block's reach along x with its reach along z, and likewise for the "
   + "other planes. ! @ # $ % ^ turn it back, and so do three more presses.\n\n"
-  + "A hint marks a place for one block with ◆, or says that something has to come out."
+  + "A hint marks a place for one block with ◆, or says that something has to come out.\n"
+  + "A hint prefers the place where the block is."
 
 fn entry(keys: Str, meaning: Str) -> List<Run> {
   [

@@ -163,7 +163,12 @@ test "the largest box, the list of keys and the help page all fit at 80 by 24" {
   }
 
   // These are the start and the end of the explanation, and the button below it.
-  for words in ["Fill the box with the blocks.", "has to come out.", "Back to the box"] {
+  for words in [
+    "Fill the box with the blocks.",
+    "has to come out.",
+    "A hint prefers the place where the block is.",
+    "Back to the box",
+  ] {
     expect help_page.contains(words)
   }
 }

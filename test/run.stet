@@ -40,6 +40,16 @@ fn run_out_of_time(terminal: net.Conn, edit screen: tui.Pane, time_away: Duratio
   if taken > time_limit * 2 { panic("it searched for {taken}") }
 }
 
+// Lifts I, which then hovers where no search can settle whether it may stay. The hint has to try
+// for all of its time, and then show another place.
+fn fall_back(terminal: net.Conn, edit screen: tui.Pane) {
+  start = Clock.monotonic()
+  terminal.add("uh".bytes)
+  wait_for(terminal, edit screen, "Hint: I goes")
+  taken = Clock.monotonic() - start
+  if taken < time_limit or taken > time_limit * 2 { panic("it answered after {taken}") }
+}
+
 // Starts the program, with its game kept in this script's own folder, and plays until it has quit.
 fn sit<E>(play: fn(net.Conn, edit tui.Pane) fails E) {
   program = settings.program("PROGRAM") else panic("PROGRAM isn't set")
@@ -80,8 +90,9 @@ fn search_afresh_and_fill_the_box(terminal: net.Conn, edit screen: tui.Pane) {
   // This advice is shown only if nothing is said of a search.
   wait_for(terminal, edit screen, "Three cells every way.")
   run_out_of_time(terminal, edit screen, time_away: 0s)
+  fall_back(terminal, edit screen)
 
-  terminal.add("uu".bytes)
+  terminal.add("u".bytes)
   for name in "ABCDEFGHIJKLMN".chars {
     terminal.add("{name}h".bytes)
     wait_for(terminal, edit screen, "Hint: {name} goes")

@@ -106,9 +106,11 @@ pub fn Hint.think(edit self, effort: Size, now: Duration) {
 
   :searching(deadline) = @verdict else return
 
-  // Either search may take minutes where the other takes a moment, so each has a turn.
+  // Either search may take minutes where the other takes a moment, so each has a turn. Until a plan
+  // is known, the trial's is short, so that it hardly slows a dead end's verdict or the keys.
+  trial_effort = if @best_plan is none { effort.ceil_div(4) } else { effort }
   if edit @trial is some(trial) {
-    match trial.search.advance(effort) {
+    match trial.search.advance(trial_effort) {
       :found(cover) => @best_plan = checked(@board, packing.plan_from(trial.board, cover))
       :impossible => {
         proof packing.no_cover_is_hopeless(trial.search, trial.board)

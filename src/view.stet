@@ -16,7 +16,7 @@ import ./space { Axis }
 // With any fewer, the largest box needs the legend's room.
 const wide_columns = 72
 
-// Each search runs between keys, this many options at a time, which takes about 10 ms.
+// The search runs between keys, this many options at a time, which takes about 10 ms.
 const effort_per_frame = 400_000
 
 const muted = Style { dim: true }

@@ -124,6 +124,7 @@ pub fn Hint.think(edit self, effort: Size, now: Duration) {
     match @search.advance(effort) {
       :found(cover) => @best_plan = checked(@board, packing.plan_from(@board, cover))
       :impossible => {
+        // Every full box would be a cover, so there's none.
         proof packing.no_cover_is_hopeless(@search, @board)
         @verdict = :dead_end
         return

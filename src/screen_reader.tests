@@ -1,4 +1,4 @@
-// Reads the box back from the text of a whole screen, by its walls, as a player does. It shares no
+// Reads the box and the words back from the text of a whole screen, as a player does. It shares no
 // code with the drawing.
 import ./space { Point }
 
@@ -29,6 +29,13 @@ pub fn marks_on(screen: Str, size: Point) -> Map<Point, Char> {
 pub fn cells_marked(screen: Str, size: Point, wanted: Char) -> Set<Point> {
   Set.of(marks_on(screen, size)
     .filter_map((cell, mark) => if mark == wanted { cell } else { none }))
+}
+
+// The advice, or whatever is in its place, as one line. It's below the blocks and their status.
+pub fn words_on(screen: Str) -> Text {
+  lines = screen.lines()
+  tray = lines.find_last_where(line => line.starts_with(" Blocks ")) else panic("there's no tray")
+  lines[tray + 2..].flat_map(line => line.words().map(word => "{word}")).join(" ")
 }
 
 fn rows_with(grid: [List<Char>], wanted: Char) -> List<Int> {

@@ -1,6 +1,6 @@
 // A Session runs the view with no terminal.
 import ./autosave { Outbox }
-import ./screen_reader { cells_marked, marks_on }
+import ./screen_reader { cells_marked, marks_on, words_on }
 import ./space { Point }
 
 const up = "\x1b[A"
@@ -257,7 +257,7 @@ fn Player.expect_to_stay(edit self, name: Char) -> Set<Point> {
   marked = cells_marked(screen, before.size, '◆')
   expect game.board == before and letter(game.selected) == name
   expect marked == Set.of(before.blocks[game.selected].cells)
-  expect screen.contains("Hint: {name} goes on the ◆ cells. It's there now, so set it down.")
+  expect words_on(screen) == "Hint: {name} goes on the ◆ cells. It's there now, so set it down."
   marked
 }
 
@@ -341,17 +341,54 @@ test "a block that overlaps another is sent elsewhere" {
   _ = player.press(" ")
   screen = player.wait_for_hint()
   expect screen.contains("B overlaps A.")
-  expect screen.contains(
-    "Hint: B goes on the ◆ cells. Slide it with →, or press f to move it there."
-  )
+  expect words_on(screen)
+    == "Hint: B goes on the ◆ cells. Slide it with →, or press f to move it there."
 }
 
 test "a block on free cells that lead nowhere is sent elsewhere, and the box isn't a dead end" {
   var player = Player()
-  _ = player.press("4{right}")
+  _ = player.press(each("4{right}", right))
   screen = player.wait_for_hint()
   expect screen.contains("A fits here.") and screen.contains("Hint: A goes")
-  expect not screen.contains("It's there now")
+  expect words_on(screen).ends_with(", or press f to move it there.")
+}
+
+const admission = "Time ran out on whether it can stay. Press h to search further."
+
+test "a hint admits that time ran out, until h has settled that the block can stay" {
+  set_time_limit(120s)
+  var player = Player()
+  _ = player.press("pN134aw B444s K23215")
+  board = copy player.app.game().board
+  var screen = player.wait_for_hint(frame_time: 100ms)
+  expect cells_marked(screen, board.size, '◆') != Set.of(board.blocks[10].cells)
+  expect words_on(screen)
+    == "Hint: K goes on the ◆ cells. Turn it with 1 1 3, or press f to move it there. {admission}"
+  while words_on(screen).ends_with(admission) { screen = player.wait_for_hint() }
+  expect words_on(screen) == "Hint: K goes on the ◆ cells. It's there now, so set it down."
+}
+
+test "the admission shows just while that block is in hand on the cells that were asked about" {
+  set_time_limit(120s)
+  var player = Player()
+  _ = player.press("pL4d")
+  _ = player.expect_to_stay('L')
+  _ = player.press(" I2sd")
+  board = copy player.app.game().board
+  asked = player.wait_for_hint(frame_time: 1s)
+  marked = cells_marked(asked, board.size, '◆')
+  expect marked != Set.of(board.blocks[8].cells) and words_on(asked).ends_with(admission)
+  for (away, back) in [("w", "s"), ("A", "I")] {
+    screen = player.press(away)
+    expect cells_marked(screen, board.size, '◆') == marked
+    expect words_on(screen).ends_with(", or press f to move it there.")
+    expect player.press(back) == asked
+  }
+
+  expect words_on(player.press("f"))
+    == "Hint: I goes on the ◆ cells. It's there now, so set it down."
+  _ = player.press(" ")
+  expect player.wait_for_hint(frame_time: 1s).contains("Hint: J goes on the ◆ cells.")
 }
 
 test "a hint is drawn only in its own puzzle, and is still there on return" {

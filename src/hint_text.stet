@@ -1,13 +1,24 @@
 // Puts a hint into words.
 import extra/tui { Run, Style }
 import ./game { Game, Suggestion }
+import ./hint { is_about, sends_away_needlessly }
 import ./keys
 import ./puzzles { letter }
 import ./slices
 import ./space { Axis }
 
+const admission = "Time ran out on whether it can stay. Press h to search further."
+
 // Returns none if no hint has been asked for.
 pub fn describe(game: Game) -> Run? {
+  // If my block could stay but is sent elsewhere, the hint admits that time ran out.
+  claim if game.suggestion()?.index == game.selected
+      and game.hint is some(asked)
+      and is_about(asked, game.board, game.selected)
+      and sends_away_needlessly(asked) {
+    result is some(words) and words.text.ends_with(admission)
+  }
+
   if game.suggestion() is some(suggested) {
     return Run {
       text: "Hint: {letter(suggested.index)} goes on the ◆ cells. {next_step(game, suggested)}",

@@ -856,3 +856,45 @@ test "from wherever a block is left, a hint's keys lead to the ◆ cells" (numbe
   expect screen.contains("It's there now")
   expect cells_marked(player.press(" A"), size, 'A') == marked
 }
+
+// The block in hand, and the cells that it's on.
+fn Player.in_hand(self) -> (Size, Set<Point>) {
+  game = @app.game()
+  (game.selected, Set.of(game.board.blocks[game.selected].cells))
+}
+
+// Slides, turns and picks, but does nothing that would end a hint.
+fn Player.hover(edit self, move: Move) -> Text {
+  @press(if move is :slide(_) | :turn(_) | :pick(_) | :follow { move.typed() } else { "" })
+}
+
+test "wherever time runs out on a block, that's admitted in full, and just there" (
+  number: u8,
+  before: Moves,
+  after: Moves,
+) {
+  set_time_limit(120s)
+  var player = Player()
+  _ = player.press("p".repeat(1 + number % puzzles.all.size))
+  _ = player.wait_for_hint()
+  for move in before { _ = player.hover(move) }
+
+  player.effort = 0  // So it's never settled whether a block on other free cells can stay.
+  var screen = player.wait_for_hint(frame_time: 5s)
+  asked = player.in_hand()
+  hinted = player.app.game().suggestion() else panic("it has no place to show")
+  is_unsettled = screen.contains("fits here") and asked.1 != Set.of(hinted.target.cells)
+  for move in after + [Move.follow] {
+    expect words_on(screen).ends_with(
+      if is_unsettled and player.in_hand() == asked {
+        "to move it there. {admission}"
+      } else if screen.contains("It's there now") {
+        "so set it down."
+      } else {
+        "to move it there."
+      }
+    )
+
+    screen = player.hover(move)
+  }
+}

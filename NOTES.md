@@ -1,12 +1,10 @@
 # Notes
 
 ## Open questions
-- What if no hint has shown me a place yet, and five seconds don't settle whether my block can stay,
-  but another place has been found? I show that place, as after an earlier hint, and don't say that
-  time ran out. So rule 5 is about a search that has found no place at all.
-- If I move the block, or pick another, and press h during a search, which cells count? The ticket
-  says that h carries that search on, so those of the h that began it. The next h after its answer
-  takes the new ones.
+- If I pick another block and press h during a search, the hint is for that block, but the cells that
+  count are still the first one's. So it may be sent elsewhere, though it could stay, with no word
+  about time. I took it that rule 16 is only about the block of the h that began the search. The
+  next h after the answer asks about the new one. Should the hint stay with the first block instead?
 - Does "where hints say", in rule 15, include a place that a newer hint has replaced? I took it that
   it doesn't, since two hints may now belong to different full boxes.
 
@@ -32,6 +30,7 @@
 14. Asking for a hint never moves, turns or sets down a block.
 15. Once a hint has shown me a place, and for as long as I set blocks down only where hints say, I'm
     never told that a search ran out of time.
+16. If my block could stay but is sent elsewhere, the hint admits that time ran out.
 
 ## Other rules
 - A turn is never refused. The block is nudged back inside the box, and if it's too long for that,
@@ -46,6 +45,8 @@
   there or five seconds don't find one. In the second case, h on the same cells searches further.
 - Otherwise the newest hint's plan is used again for as long as it still works, even after r or in a
   later sitting. That takes no search if the block overlaps, sticks out or is where the plan has it.
+- h during a search keeps the cells of the h that began it. The next h after its answer takes the
+  new ones.
 - The ◆ cells aren't shown while a search runs, even if an earlier hint had a place for the block.
 - A search has five seconds from the h that starts or resumes it, and h while it runs adds nothing.
   Time spent suspended by Ctrl-Z doesn't count.

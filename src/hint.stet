@@ -150,6 +150,16 @@ pub spec fn is_about(hint: Hint, board: Board, held: Size) -> Bool {
   hint.held == held and held < board.blocks.size and hint.board.blocks[held] == board.blocks[held]
 }
 
+// Whether this is the block that was asked about, on the cells that it had then.
+pub fn Hint.was_asked_at(self, board: Board, held: Size) -> Bool {
+  require held < board.blocks.size
+
+  held == @held and board.blocks[held].has_cells_of(@board.blocks[held])
+}
+
+// Whether it shows another place because time ran out on whether the held block can stay.
+pub fn Hint.is_unsettled(self) -> Bool { @verdict is :plan(_) and @trial is not none }
+
 // Whether asking with this block in hand calls for a new hint. It does only once this one has shown
 // a place, so an unfinished search is never started over.
 pub fn Hint.is_outdated(self, board: Board, held: Size) -> Bool {
@@ -175,7 +185,5 @@ pub spec fn carries_on(before: Hint, after: Hint, now: Duration) -> Bool {
 pub fn Hint.allow_more_time(edit self, now: Duration) {
   claim carries_on(old self, self, now)
 
-  if @verdict is :out_of_time or @verdict is :plan(_) and @trial is not none {
-    @verdict = :searching(now + time_limit)
-  }
+  if @verdict is :out_of_time or @is_unsettled() { @verdict = :searching(now + time_limit) }
 }

@@ -20,10 +20,9 @@ pub fn describe(game: Game) -> Run? {
   }
 
   if game.suggestion() is some(suggested) {
-    return Run {
-      text: "Hint: {letter(suggested.index)} goes on the ◆ cells. {next_step(game, suggested)}",
-      style: slices.line_style(suggested.index),
-    }
+    var text = "Hint: {letter(suggested.index)} goes on the ◆ cells. {next_step(game, suggested)}"
+    if is_left_unsettled(game, suggested) { text += " {admission}" }
+    return Run { text, style: slices.line_style(suggested.index) }
   }
 
   match try game.hint?.verdict {
@@ -40,6 +39,14 @@ pub fn describe(game: Game) -> Run? {
     }
     :plan(_) => panic("a plan always makes a suggestion")
   }
+}
+
+// Whether the hinted block is in hand on cells where time ran out on it, so h would search further.
+fn is_left_unsettled(game: Game, suggested: Suggestion) -> Bool {
+  suggested.index == game.selected
+    and game.hint is some(asked)
+    and asked.is_unsettled()
+    and asked.was_asked_at(game.board, game.selected)
 }
 
 fn next_step(game: Game, suggested: Suggestion) -> Text {

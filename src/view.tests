@@ -318,6 +318,7 @@ test "a hint falls back on the earlier place after five seconds, and h searches 
   expect player.wait(1999ms).contains("Searching")
   screen = player.wait(1ms)
   expect cells_marked(screen, size, '◆') == marked and not screen.contains("out of time")
+  expect words_on(screen).ends_with(admission)
   player.effort = effort_per_frame
   expect player.expect_to_stay('A') != marked
 }

@@ -41,13 +41,14 @@ fn run_out_of_time(terminal: net.Conn, edit screen: tui.Pane, time_away: Duratio
 }
 
 // Lifts I, which then hovers where no search can settle whether it may stay. The hint has to try
-// for all of its time, and then show another place.
+// for all of its time, and then show another place and admit why.
 fn fall_back(terminal: net.Conn, edit screen: tui.Pane) {
   start = Clock.monotonic()
   terminal.add("uh".bytes)
   wait_for(terminal, edit screen, "Hint: I goes")
   taken = Clock.monotonic() - start
   if taken < time_limit or taken > time_limit * 2 { panic("it answered after {taken}") }
+  wait_for(terminal, edit screen, "Time ran out on whether it can stay. Press h to search further.")
 }
 
 // Starts the program, with its game kept in this script's own folder, and plays until it has quit.

@@ -323,6 +323,19 @@ test "a hint falls back on the earlier place after five seconds, and h searches 
   expect player.expect_to_stay('A') != marked
 }
 
+test "h searches further for a block that has been turned over onto the same cells" {
+  var player = Player()
+  _ = player.expect_to_stay('A')
+  player.effort = 1
+  _ = player.press("d")
+  asked = player.wait_for_hint(frame_time: 5s)
+  before = copy player.app.game()
+  expect player.press("122{left}d") == asked and player.app.game().board != before.board
+  expect player.press("h").contains("Searching")
+  has_kept_work = player.app.game().hint?.trial?.search == before.hint?.trial?.search
+  expect has_kept_work
+}
+
 test "h needs no new search once it has settled that the block can't stay" {
   var player = Player()
   _ = player.press("4{right}")

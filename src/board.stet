@@ -90,11 +90,11 @@ pub spec fn is_hopeless(board: Board) -> Bool {
   every end: Board { not is_finish_of(end, board) }
 }
 
-// Some full box has this block just where it is now.
+// Some full box has this block on the cells that it has now, whichever way round.
 pub spec fn can_stay(board: Board, index: Size) -> Bool {
   opaque
   index < board.blocks.size and any end: Board {
-    is_finish_of(end, board) and end.blocks[index] == board.blocks[index]
+    is_finish_of(end, board) and are_on_same_cells(end.blocks[index], board.blocks[index])
   }
 }
 

@@ -145,9 +145,11 @@ fn checked(board: Board, take plan: Plan) -> Plan {
   plan
 }
 
-// The hint was asked for with this block in hand, just where it is on this board.
+// The hint was asked for with this block in hand, on the cells that it has on this board.
 pub spec fn is_about(hint: Hint, board: Board, held: Size) -> Bool {
-  hint.held == held and held < board.blocks.size and hint.board.blocks[held] == board.blocks[held]
+  hint.held == held
+    and held < board.blocks.size
+    and are_on_same_cells(hint.board.blocks[held], board.blocks[held])
 }
 
 // Whether this is the block that was asked about, on the cells that it had then.

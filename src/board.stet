@@ -98,6 +98,45 @@ pub spec fn can_stay(board: Board, index: Size) -> Bool {
   }
 }
 
+pub proof fn staying_is_on_free_cells(board: Board, index: Size) {
+  require index < board.blocks.size
+  claim if can_stay(board, index) { is_on_free_cells(board, index) }
+
+  prove every end: Board {
+    if is_finish_of(end, board) and are_on_same_cells(end.blocks[index], board.blocks[index]) {
+      is_on_free_cells(board, index)
+    }
+  } by {
+    prove every cell in board.blocks[index].cells { end.blocks[index].cells.has(cell) }
+    prove is_on_free_cells(end, index)
+  }
+}
+
+// Setting down a block that can stay leaves a way to a full box. `tried` is the board after that.
+pub proof fn staying_is_not_hopeless(board: Board, tried: Board, index: Size) {
+  require index < board.blocks.size, moves_nothing(board, tried)
+  require every other in tried.placed { other == index or board.placed.has(other) }
+  claim if can_stay(board, index) { not is_hopeless(tried) }
+
+  // The full box stays full if the block is put on its cells the way round that it is now.
+  prove every end: Board {
+    if is_finish_of(end, board) and are_on_same_cells(end.blocks[index], board.blocks[index]) {
+      not is_hopeless(tried)
+    }
+  } by {
+    prove is_finish_of(with_block(end, index, board.blocks[index]), tried)
+  }
+}
+
+spec fn with_block(board: Board, index: Size, block: Block) -> Board {
+  require index < board.blocks.size and are_on_same_cells(board.blocks[index], block)
+  require is_congruent(board.dealt[index], block) and is_reachable(board.dealt[index], block)
+
+  var blocks = board.blocks
+  blocks[index] = block
+  Board { ..board, blocks }
+}
+
 pub fn Board.new(size: Point, blocks: [Block]) -> Board {
   Board { size, dealt: blocks, blocks, placed: [] }
 }

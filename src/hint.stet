@@ -1,6 +1,8 @@
 // One request for a hint: its searches, its time limit and what it has found out.
 import ./block { are_on_same_cells }
-import ./board { Board, can_stay, is_hopeless, is_on_free_cells }
+import ./board {
+  Board, can_stay, is_hopeless, is_on_free_cells, staying_is_not_hopeless, staying_is_on_free_cells,
+}
 import ./exact_cover { Search }
 import ./packing { Plan }
 
@@ -83,8 +85,10 @@ fn start_trial(board: Board, held: Size) -> Trial? {
   claim (result is not none) == is_on_free_cells(board, held)
   claim if can_stay(board, held) { result is some(trial) and not is_hopeless(trial.board) }
 
+  proof staying_is_on_free_cells(board, held)
   var tried = board
   tried.set_down(held) catch _ { return none }
+  proof staying_is_not_hopeless(board, tried, held)
   Trial { search: packing.search_from(tried), board: tried }
 }
 
@@ -167,7 +171,7 @@ pub fn Hint.is_unsettled(self) -> Bool { @verdict is :plan(_) and @trial is not 
 pub fn Hint.is_outdated(self, board: Board, held: Size) -> Bool {
   require held < board.blocks.size
 
-  @verdict is :plan(_) and (held != @held or board.blocks[held] != @board.blocks[held])
+  @verdict is :plan(_) and not @was_asked_at(board, held)
 }
 
 // The searches have all of their work still, and a new deadline if time had stopped either.

@@ -7,8 +7,9 @@ import extra/tui
 import ./app { App, Position }
 import ./block { Block }
 import ./main
+import ./puzzles
 import ./save_format
-import ./screen_reader { cells_marked }
+import ./screen_reader { cells_marked, words_on }
 import ./space { Point }
 
 const right = "\x1b[C"
@@ -17,6 +18,9 @@ const game_path = "/state/pack4d/game"
 const not_saved = "Not saved"
 const question = "Quit and lose your progress?"
 const damage = "The saved game was damaged, and has been set aside."
+
+const another_copy = "Another copy was running when this one started, so this one can't save. "
+  + "Quit, and use that one. If you left it with Ctrl-Z, fg brings it back."
 
 fn on_new_machine(scene: fn()) {
   scenarios.run(main.main, autostart: false, settings: ["XDG_STATE_HOME=/state"], scene)
@@ -268,6 +272,36 @@ test "a second copy shows the game, but never saves" with scenarios {
     expect not first.screen().contains(not_saved) and first.end_with("q") == 0
     expect second.press("{right} q").contains(question) and second.end_with("y") == 0
     expect sit_down().screen() == before
+  })
+}
+
+test "a second copy says why it can't save, except while a hint's words show" with scenarios {
+  on_new_machine(() => {
+    first = sit_down()
+    second = sit_down()
+    expect second.screen().contains(not_saved) and words_on(second.screen()) == another_copy
+    full = second.press(" {right} d ")
+    expect full.contains("The box is full") and words_on(full) == another_copy
+    expect words_on(second.press("n")) == another_copy
+    expect words_on(second.press("h")).starts_with("Hint: A goes on the ◆ cells.")
+    expect words_on(second.press(" ")) == another_copy
+    expect second.end_with("qy") == 0
+    screen = first.press("A")
+    expect words_on(screen) == puzzles.all[0].advice and not screen.contains(not_saved)
+  })
+}
+
+test "a lone copy that can't save doesn't blame another" with scenarios {
+  on_new_machine(() => {
+    match each("lock", "folder", "game", "disk") {
+      "lock" => write_file("/state/pack4d/lock/inside", "")
+      "folder" => write_file("/state", "a file")
+      "game" => write_file("{game_path}/inside", "")
+      else => set_disk_fault(:full)
+    }
+
+    screen = sit_down().press(" ")
+    expect screen.contains(not_saved) and words_on(screen) == puzzles.all[0].advice
   })
 }
 

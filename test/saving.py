@@ -127,6 +127,21 @@ def test_failing_writes():
     assert placed(state, 1) == [0, 1]
 
 
+def test_suspended_copy():
+    state = new_folder()
+    first = Sitting(XDG_STATE_HOME=state)
+    os.kill(first.pid, signal.SIGSTOP)
+    try:
+        second = Sitting(XDG_STATE_HOME=state)
+        second.wait_for("Another copy was running when this one started, so this one can't save.")
+        second.wait_for("If you left it with Ctrl-Z, fg brings it back.")
+        second.quit(" qy")
+    finally:
+        os.kill(first.pid, signal.SIGCONT)
+    first.quit("B q")
+    assert b"Another copy" not in first.output and placed(state, 1) == [1]
+
+
 def test_folders():
     for unset in [{}, {"XDG_STATE_HOME": ""}]:
         home = new_folder()
@@ -152,4 +167,5 @@ def test_folders():
 
 test_endings()
 test_failing_writes()
+test_suspended_copy()
 test_folders()

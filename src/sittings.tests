@@ -291,6 +291,36 @@ test "a second copy says why it can't save, except while a hint's words show" wi
   })
 }
 
+type Choices = List<u8> where it.size <= 12
+
+test "whatever a second copy finds and is typed, just a hint hides why it can't save" (
+  choices: Choices,
+  finds: u8,
+) with scenarios {
+  set_time_limit(120s)
+  on_new_machine(() => {
+    first = sit_down()
+    match finds % 4 {
+      0 => _ = first.press(" {right} d ")
+      1 => write_file(game_path, "nonsense")
+      2 => write_file("{game_path}/inside", "")
+      else => {}
+    }
+
+    second = sit_down()
+    expect words_on(second.screen()) == another_copy
+    keys = ["h", "hf ", " ", "u", "n", "ry", "??", "4{right}", "\t", "x"]
+    var has_asked = false
+    for choice in choices {
+      typed = keys[choice % keys.size]
+      has_asked = has_asked or typed.has('h')
+      words = words_on(second.press(typed))
+      is_hint = ["Hint: ", "Searching", "The other blocks"].any(start => words.starts_with(start))
+      expect words == another_copy or has_asked and is_hint
+    }
+  })
+}
+
 test "a lone copy that can't save doesn't blame another" with scenarios {
   on_new_machine(() => {
     match each("lock", "folder", "game", "disk") {

@@ -59,12 +59,14 @@
 - "The box is full" is said only while the open box is full, even if every puzzle is solved.
 - Keys don't wait for a save, except for those that end or suspend the program.
 - q always writes the game, even if nothing has changed, and so it may ask if that fails.
-- A copy that never saves still counts as running, so one that starts beside it says "Not saved".
+- A copy that never saves still counts as running, so one that starts beside it is a second copy.
+- A second copy goes on saying that another was running, even once that one has ended.
 - A failed save is tried again at the next change, at q and as the program ends, and not on a timer.
 - A saved game is also damaged if its checksum is wrong, or if it has anything else that play can't
   lead to, such as a loose block beyond the walls or a hint's plan that doesn't fill the box.
 - The words about damage take the place of the advice. They're shown only if the game was set
-  aside, so a second copy that finds a damaged one just starts a new game and says "Not saved".
+  aside, so a second copy that finds a damaged one just starts a new game that it never saves.
 - A saved game that's a link, a folder or a pipe counts as one that can't be read.
-- A copy that can't make the lock file or take its locks acts as a second copy.
+- A copy that can't make the lock file or take its locks acts as a second copy, but says just "Not
+  saved", since it can't tell whether there's another.
 - Quitting exits with 0, Ctrl-C with 130, and having no terminal with 1.

@@ -14,6 +14,7 @@ pub type App {
   pub asks_to_quit: Bool = false,
   pub asks_to_restart: Bool = false,
   pub tells_of_damage: Bool = false,
+  pub tells_of_other_copy: Bool = false,
 }
   claim @current < @games.size and @earlier_time.size == @games.size
   // Only opening another puzzle stops or starts a clock.

@@ -18,9 +18,10 @@ const time_to_stop = 5s
 
 // Opens the saved game, and runs the view until it ends.
 fn play() -> ui.Ending {
-  Opened { store: kept_in, app: opened, was_set_aside } = store.open()
+  Opened { store: kept_in, app: opened, was_set_aside, is_second_copy } = store.open()
   var app = opened
   app.tells_of_damage = was_set_aside
+  app.tells_of_other_copy = is_second_copy
 
   // The mouse isn't used, so it's left to the terminal for selecting text.
   options = ui.Options { uses_mouse: false, redraw_on: autosave.finished }

@@ -15,32 +15,40 @@ pub type Store {
   presence: io.Lock? = none,
 }
 
-pub data Opened { store: Store = Store {}, app: App = App.new(), was_set_aside: Bool = false }
+pub data Opened {
+  store: Store = Store {},
+  app: App = App.new(),
+  was_set_aside: Bool = false,
+  is_second_copy: Bool = false,
+}
 
 // Opens the saved game, or else a new one.
 pub fn open() -> Opened {
   // The saved game is renamed or replaced only by a copy that's running alone. It's replaced only
   // if there was none, or it has been opened or set aside.
-  claim before set_aside(_) { join returned (_, true) and load returned :damaged }
+  claim before set_aside(_) { join returned (_, :alone) and load returned :damaged }
   claim if result.store.can_save() {
-    join returned (_, true)
+    join returned (_, :alone)
       and (load returned :missing or load returned :sound(_) or set_aside returned _)
   }
 
+  // Another copy is blamed just if one was found, whatever else has gone wrong.
+  claim result.is_second_copy == (join returned (_, :another_copy))
+
   folder = open_folder() catch _ { return Opened {} }
-  (presence, is_alone) = join(folder)
-  var opened = Opened { store: Store { presence } }
+  (presence, company) = join(folder)
+  var opened = Opened { store: Store { presence }, is_second_copy: company is :another_copy }
   match load(folder) {
     :missing => {}
     :sound(app) => opened.app = app
     :unreadable => return opened
-    :damaged => if is_alone {
+    :damaged => if company is :alone {
       set_aside(folder) catch _ { return opened }
       opened.was_set_aside = true
     }
   }
 
-  if is_alone { opened.store.folder = folder }
+  if company is :alone { opened.store.folder = folder }
   opened
 }
 
@@ -51,23 +59,28 @@ fn open_folder() -> io.Folder {
   io.Folder.open_or_create(path)
 }
 
+type Company = alone | another_copy | unknown
+
 // Every copy shares a lock on the folder, which the system releases however that copy ends. Returns
-// this one's share, and whether it's sure that no other copy has one.
-fn join(folder: io.Folder) -> (io.Lock?, Bool) {
+// this one's share, and whether another copy has one.
+fn join(folder: io.Folder) -> (io.Lock?, Company) {
   {
     // Copies that start together take turns here, or each might find that it's alone.
     turnstile = folder.open_to_write("lock", durable: false)
     turnstile.lock(wait: 1s)
-    is_alone = is_unlocked(folder)
-    (folder.lock(wait: 0s, shared: true), is_alone)
+    company = company_in(folder)
+    (folder.lock(wait: 0s, shared: true), company)
   } catch _ {
-    (none, false)
+    (none, :unknown)
   }
 }
 
-fn is_unlocked(folder: io.Folder) -> Bool {
-  _lock = folder.lock(wait: 0s) catch _ { return false }
-  true
+fn company_in(folder: io.Folder) -> Company {
+  _lock = folder.lock(wait: 0s) catch e {
+    return if e.reason is :busy { :another_copy } else { :unknown }
+  }
+
+  :alone
 }
 
 type Found = missing | sound(App) | damaged | unreadable

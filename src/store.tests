@@ -73,6 +73,7 @@ test "whichever call fails as it opens, what was saved is opened or kept" {
   Fs.failing_calls = [each(0..50)]
   opened = open()
   Fs.failing_calls = []
+  expect not opened.is_second_copy
   is_saved = opened.store.save(with_block_down(1))
   expect Fs.files.any((_, contents) => contents == before)
     or is_saved and opened.app.position() == with_block_down(0)

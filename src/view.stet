@@ -23,6 +23,9 @@ const muted = Style { dim: true }
 const good = Style { color: :green, bold: true }
 const bad = Style { color: :red, bold: true }
 
+const other_copy = "Another copy was running when this one started, so this one can't save. Quit, "
+  + "and use that one. If you left it with Ctrl-Z, fg brings it back."
+
 // This runs again after every key or timer, so it changes the state only inside a handler.
 pub fn show(edit app: App, effort: Size = effort_per_frame) {
   claim never uses ui.quit except [quitting.request, quitting.dialog]
@@ -44,6 +47,8 @@ pub fn show(edit app: App, effort: Size = effort_per_frame) {
         ui.text("The saved game was damaged, and has been set aside.", style: bad)
       } else if hint_text.describe(game) is some(words) {
         ui.styled_text([words])
+      } else if app.tells_of_other_copy {
+        ui.text(other_copy, style: bad)
       } else if not game.board.is_full() {
         ui.text(app.puzzle().advice)
       }

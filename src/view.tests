@@ -1,5 +1,6 @@
 // A Session runs the view with no terminal.
 import ./autosave { Outbox }
+import ./contrast { faint_text }
 import ./screen_reader { cells_marked, marks_on, words_on }
 import ./space { Point }
 
@@ -19,12 +20,16 @@ fn Player.new(size: (Int, Int) = (80, 24)) -> Player {
   Player { app: App.new(), session: ui.Session.new(size) }
 }
 
+fn Player.frame(edit self) -> tui.Frame {
+  edit app = @app
+  effort = @effort
+  @session.render((edit provider) => with ui.View = edit provider { show(edit app, effort) })
+}
+
 // Types these keys, and returns the text on the screen.
 fn Player.press(edit self, typed: Str) -> Text {
   @session.send_keys(typed)
-  edit app = @app
-  effort = @effort
-  @session.render((edit provider) => with ui.View = edit provider { show(edit app, effort) }).text()
+  @frame().text()
 }
 
 fn screen_after(typed: Str) -> Text {
@@ -113,8 +118,7 @@ test "a placed block can be lifted or taken back" {
 test "the tray shows just the placed blocks as solid" {
   var player = Player()
   _ = player.press(" {right} ")
-  edit app = player.app
-  frame = player.session.render((edit provider) => with ui.View = edit provider { show(edit app) })
+  frame = player.frame()
   tray_runs = frame.runs().first_where(runs => runs.any(run => run.text.contains("Blocks")))
     else panic("there's no tray")
   expect tray_runs.filter(run => run.style.reverse).map(run => run.text) == [" A ", " B "]
@@ -403,6 +407,13 @@ test "the admission shows just while that block is in hand on the cells that wer
     == "Hint: I goes on the ◆ cells. It's there now, so set it down."
   _ = player.press(" ")
   expect player.wait_for_hint(frame_time: 1s).contains("Hint: J goes on the ◆ cells.")
+}
+
+test "a hint for E can be read on a white terminal and on a black one" {
+  var player = Player()
+  _ = player.press("nnnnnnE")
+  expect player.wait_for_hint().contains("Hint: E goes on the ◆ cells.")
+  expect faint_text(player.frame()) == []
 }
 
 test "a hint is drawn only in its own puzzle, and is still there on return" {

@@ -416,6 +416,32 @@ test "a hint for E can be read on a white terminal and on a black one" {
   expect faint_text(player.frame()) == []
 }
 
+test "every block can be read when it's in hand, hinted, set down and overlapped" {
+  set_time_limit(120s)
+  var player = Player(each((80, 24), (160, 50)))
+  _ = player.press("p")
+  _ = player.wait_for_hint()
+  player.effort = 0  // The first hint's plan has a place for every block.
+  for name in "ABCDEFGHIJKLMN".chars {
+    expect player.press("{name}").contains("{name} fits here.") and faint_text(player.frame()) == []
+    expect player.wait_for_hint(frame_time: 5s).contains("Hint: {name} goes")
+    expect faint_text(player.frame()) == []
+    expect player.press(" {name}").contains("{name} is set down.")
+    expect faint_text(player.frame()) == []
+
+    // The blocks are all dealt in one corner, so some other one overlaps it.
+    var screen = ""
+    for _ in 0..13 {
+      screen = player.press("\t")
+      if screen.contains("overlaps {name}.") { break }
+    }
+
+    expect not cells_marked(screen, Point(3, 3, 3, 3), '×').is_empty()
+    expect faint_text(player.frame()) == []
+    _ = player.press("u")
+  }
+}
+
 test "a hint is drawn only in its own puzzle, and is still there on return" {
   var player = Player()
   hinted = player.wait_for_hint()
@@ -795,6 +821,7 @@ fn expected_mark(packed: Packed, game: Game, cell: Point) -> Char {
 fn Player.press_beside(edit self, edit packed: Packed, typed: Str) {
   before = copy @app.game()
   screen = if typed == "h" { @wait_for_hint(frame_time: 2s) } else { @press(typed) }
+  expect faint_text(@frame()) == []
   earlier = replace(edit packed, packed_after(packed, typed, before))
   game = @app.game()
   marks = marks_on(screen, game.board.size)

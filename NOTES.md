@@ -37,6 +37,9 @@
   it sticks out and can't be set down.
 - A block turns about its most central cell. The part that sticks out of the box is drawn outside
   it and marked with `!`, and the picture zooms out if it needs the room.
+- A cell where blocks overlap is white on red, whichever blocks they are.
+- A terminal that has only sixteen colors gets the nearest of its own, so some blocks share one, and
+  their contrast is up to the terminal. Behind a question, the whole screen is dimmed.
 - A loose block passes through placed ones, so it needs no clear path to its place.
 - Setting a block down picks the next loose one. A placed block has to be lifted before it can move.
 - A hint is for the block in hand, or for the next loose one if that's placed. It stays while blocks

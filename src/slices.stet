@@ -6,8 +6,17 @@ import ./game { Suggestion }
 import ./puzzles { letter }
 import ./space { Point }
 
-// One of the 256 indexed colors for each block. Red is kept for trouble.
-const block_colors: List<u8> = [39, 214, 77, 213, 227, 141, 44, 173, 148, 69, 218, 36, 250, 136]
+// One of the 256 indexed colors for each block. Each has a luminance of 0.1 to 0.3, which makes a
+// contrast of 3 to 1 with both white and black. Red is kept for trouble.
+const block_colors: List<u8> = [33, 136, 28, 200, 130, 99, 30, 126, 58, 25, 139, 60, 244, 92]
+
+// White on red, since red is too close to the blocks' luminance to be read on any of them.
+const overlap_style = Style {
+  color: :numbered(160),
+  background: :numbered(231),
+  reverse: true,
+  bold: true,
+}
 
 const muted = Style { dim: true }
 
@@ -122,10 +131,7 @@ fn look_of(board: Board, selected: Size, suggested: Suggestion?, cell: Point) ->
   }
 
   match board.owner(cell) {
-    some(owner) if is_held and owner != selected => Look {
-      mark: '×',
-      style: Style { ..solid_style(owner), background: :numbered(124), bold: true },
-    }
+    some(owner) if is_held and owner != selected => Look { mark: '×', style: overlap_style }
     some(owner) => Look { mark: letter(owner), style: solid_style(owner) }
     none if is_held => Look { mark: letter(selected), style: line_style(selected) }
     none => Look { mark: '·', style: muted }

@@ -21,6 +21,9 @@ test "the game is kept under XDG_STATE_HOME, or else in the home folder" {
   (state_home, folder) = each(
     (some("/state"), "/state/pack4d"),
     (some(""), "/home/.local/state/pack4d"),
+    (some("~/state"), "/home/.local/state/pack4d"),
+    (some("state"), "/home/.local/state/pack4d"),
+    (some("./state"), "/home/.local/state/pack4d"),
     (none, "/home/.local/state/pack4d"),
   )
 

@@ -10,12 +10,14 @@ import resource
 import select
 import signal
 import struct
+import subprocess
 import tempfile
 import termios
 import time
 from pathlib import Path
 
 PROGRAM = os.path.abspath(os.environ["PROGRAM"])
+README = Path(__file__).parent.parent / "README.md"
 RIGHT = "\x1b[C"
 
 
@@ -37,12 +39,13 @@ def screen(output):
 
 
 class Sitting:
-    def __init__(self, **folders):
+    def __init__(self, start_in=".", **folders):
         self.pid, self.terminal = pty.fork()
         if self.pid == 0:
             fcntl.ioctl(0, termios.TIOCSWINSZ, struct.pack("HHHH", 24, 80, 0, 0))
             # Python ignores this signal, and a shell doesn't.
             signal.signal(signal.SIGXFSZ, signal.SIG_DFL)
+            os.chdir(start_in)
             os.execve(PROGRAM, [PROGRAM], {"TERM": "xterm", **folders})
         self.output = b""
         self.wait_for("quit")
@@ -165,7 +168,54 @@ def test_folders():
     assert file.read_text() == "an ordinary file" and os.listdir(home) == ["not"]
 
 
+def wipe(start_in, **folders):
+    """Runs the command that README.md gives for wiping the game."""
+    [command] = [part for part in README.read_text().split("\n\n") if "rm -r" in part]
+    settings = {"PATH": os.defpath, **folders}
+    subprocess.run(["sh", "-c", command], cwd=start_in, env=settings, check=True)
+
+
+def test_relative_state_home():
+    for state in ["~/state", "state", "./state"]:
+        home, here, there = new_folder(), new_folder(), new_folder()
+        folders = {"HOME": home, "XDG_STATE_HOME": state}
+        Sitting(here, **folders).quit(" q")
+        second = Sitting(there, **folders)
+        second.wait_for("Blocks")
+        second.quit()
+        assert b"B overlaps A." in second.output and b"Not saved" not in second.output
+        assert os.listdir(here) == os.listdir(there) == []
+        assert placed(f"{home}/.local/state", 1) == [0]
+
+        wipe(there, **folders)
+        third = Sitting(here, **folders)
+        third.wait_for("A fits here.")
+        third.quit()
+
+
+def test_relative_home():
+    here, state = new_folder(), new_folder()
+    sitting = Sitting(here, HOME="home", XDG_STATE_HOME="state")
+    sitting.wait_for("Not saved")
+    sitting.quit(" qy")
+    Sitting(here, HOME="home", XDG_STATE_HOME=state).quit(" q")
+    assert placed(state, 1) == [0] and os.listdir(here) == []
+    wipe(here, HOME="home", XDG_STATE_HOME=state)
+    assert os.listdir(state) == []
+
+    # Games that were saved under relative paths are left alone.
+    left = [Path(here, folder, "pack4d/game") for folder in ["state", "home/.local/state"]]
+    for game in left:
+        game.parent.mkdir(parents=True)
+        game.write_text("an old game")
+    Sitting(here, HOME="home", XDG_STATE_HOME="state").quit(" qy")
+    wipe(here, HOME="home", XDG_STATE_HOME="state")
+    assert all(game.read_text() == "an old game" for game in left)
+
+
 test_endings()
 test_failing_writes()
 test_suspended_copy()
 test_folders()
+test_relative_state_home()
+test_relative_home()

@@ -36,6 +36,43 @@ test "the game is kept under XDG_STATE_HOME, or else in the home folder" {
   expect Fs.files.keys().sorted() == ["{folder}/game", "{folder}/lock"]
 }
 
+type Start = unset | root | plain | here | above | tilde | dollar | space
+type Names = List<u8> where it.size <= 3
+
+// Sets a variable to a path that starts so, and returns that if it's absolute.
+fn set_path(variable: Str, start: Start, names: Names) -> Text? {
+  Env.vars.swap_remove(variable)
+  rest = names.map(name => ["state", "a b", "~", "é"][name % 4]).join("/")
+  Env.vars[variable] = match start {
+    :unset => return none
+    :root => "/top/{rest}"
+    :plain => rest
+    :here => "./{rest}"
+    :above => "../{rest}"
+    :tilde => "~/{rest}"
+    :dollar => "$HOME/{rest}"
+    :space => " /{rest}"
+  }
+
+  if start is :root { "/top/{rest}".trim_suffix("/") } else { none }
+}
+
+test "whatever the settings are, nothing is kept in a place that depends on the working folder" (
+  state_home: (Start, Names),
+  home: (Start, Names),
+) {
+  in_state_home =
+    set_path("XDG_STATE_HOME", state_home.0, state_home.1).map(path => "{path}/pack4d")
+  in_home = set_path("HOME", home.0, home.1).map(path => "{path}/.local/state/pack4d")
+  folders_before = copy Fs.folders
+  is_saved = open().store.save(with_block_down(0))
+  if (in_state_home else in_home) is some(folder) {
+    expect is_saved and Fs.files.keys().sorted() == ["{folder}/game", "{folder}/lock"]
+  } else {
+    expect not is_saved and Fs.files.is_empty() and Fs.folders == folders_before
+  }
+}
+
 test "with no folder, it's a new game that's never saved" {
   if each(true, false) { Env.vars = Map() } else { Fs.files["/state"] = copy "a file".bytes }
   before = copy Fs.files

@@ -31,6 +31,7 @@
 15. Once a hint has shown me a place, and for as long as I set blocks down only where hints say, I'm
     never told that a search ran out of time.
 16. If my block could stay but is sent elsewhere, the hint admits that time ran out.
+17. The folder that I start in never decides which game I get.
 
 ## Other rules
 - A turn is never refused. The block is nudged back inside the box, and if it's too long for that,

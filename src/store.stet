@@ -53,10 +53,15 @@ pub fn open() -> Opened {
 }
 
 fn open_folder() -> io.Folder {
-  path = settings.path("XDG_STATE_HOME/pack4d")
-    else settings.path("HOME/.local/state/pack4d")
-    else fail settings.invalid("HOME", "it isn't set")
+  path = if_absolute(settings.path("XDG_STATE_HOME/pack4d"))
+    else if_absolute(settings.path("HOME/.local/state/pack4d"))
+    else fail settings.invalid("HOME", "it isn't set to an absolute path")
   io.Folder.open_or_create(path)
+}
+
+// A relative path would give each working folder a game of its own.
+fn if_absolute(take path: Path?) -> Path? {
+  if path is some(given) and given.display().starts_with("/") { path } else { none }
 }
 
 type Company = alone | another_copy | unknown

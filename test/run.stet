@@ -54,12 +54,15 @@ fn fall_back(terminal: net.Conn, edit screen: tui.Pane) {
 // Starts the program, with its game kept in this script's own folder, and plays until it has quit.
 fn sit<E>(play: fn(net.Conn, edit tui.Pane) fails E) {
   program = settings.program("PROGRAM") else panic("PROGRAM isn't set")
+
+  // The path has to be absolute, and `stet test` sets this to the script's folder.
+  here = settings.text("TMPDIR") else panic("TMPDIR isn't set")
   options = exec.Start {
     input: :terminal,
     output: :terminal,
     rows: 24,
     columns: 80,
-    settings: [exec.EnvVar { name: "XDG_STATE_HOME", value: "state" }],
+    settings: [exec.EnvVar { name: "XDG_STATE_HOME", value: "{here}/state" }],
     input_permit: exec.any_input(),
   }
 

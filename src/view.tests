@@ -171,6 +171,7 @@ test "the largest box, the list of keys and the help page all fit at 80 by 24" {
     "Fill the box with the blocks.",
     "has to come out.",
     "A hint prefers the place where the block is.",
+    "Only the newest hint counts.",
     "Back to the box",
   ] {
     expect help_page.contains(words)

@@ -178,6 +178,22 @@ test "the largest box, the list of keys and the help page all fit at 80 by 24" {
   }
 }
 
+test "at 80 by 24, the help page has every word that a player needs" {
+  left_side = screen_after("?")
+    .lines()[1..20]
+    .map(line => line.char_list()[1..54].map(char => "{char}").join(""))
+  expect left_side.join(" ").words().map(word => "{word}").join(" ")
+    == """
+      Fill the box with the blocks. The box has four dimensions, so it's drawn as flat slices: x and y
+      run within a slice, z runs across the grid and w runs down it. Cells in the same spot of two
+      neighboring slices touch. The block in your hand is an outline. × marks a cell that's taken, and
+      ! one that's outside the box. A turn in xz swaps the block's reach along x with its reach along
+      z, and likewise for the other planes. ! @ # $ % ^ turn it back, and so do three more presses. A
+      hint marks a place for one block with ◆, or says that something has to come out. A hint prefers
+      the place where the block is. Only the newest hint counts.
+      """.replace("\n", " ")
+}
+
 test "a narrow heading keeps the title and the way to help" {
   var player = Player((45, 14))
   heading_line = player.press("").lines()[0]
@@ -949,5 +965,31 @@ test "wherever time runs out on a block, that's admitted in full, and just there
     )
 
     screen = player.hover(move)
+  }
+}
+
+type Asks = List<Moves> where 1 <= it.size <= 3
+type Rounds = List<(Asks, Bool)> where it.size <= 3
+
+test "after any hints, following just the newest one always gets another place" (
+  number: u8,
+  rounds: Rounds,
+) {
+  set_time_limit(120s)
+  var player = Player()
+  _ = player.press("p".repeat(1 + number % puzzles.all.size))
+  _ = player.wait_for_hint()
+  for (asks, is_slow) in rounds {
+    if player.app.game().board.is_full() { break }
+    player.effort = if is_slow { 0 } else { effort_per_frame }
+    for moves in asks {
+      for move in moves { _ = player.hover(move) }
+      screen = player.wait_for_hint(frame_time: 2s)
+      expect words_on(screen).starts_with("Hint: ")
+      expect not cells_marked(screen, player.app.game().board.size, '◆').is_empty()
+    }
+
+    expect player.press("f").contains("It's there now, so set it down.")
+    _ = player.press(" ")
   }
 }

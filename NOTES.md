@@ -1,12 +1,11 @@
 # Notes
 
 ## Open questions
-- If I pick another block and press h during a search, the hint is for that block, but the cells that
-  count are still the first one's. So it may be sent elsewhere, though it could stay, with no word
-  about time. I took it that rule 16 is only about the block of the h that began the search. The
-  next h after the answer asks about the new one. Should the hint stay with the first block instead?
-- Does "where hints say", in rule 15, include a place that a newer hint has replaced? I took it that
-  it doesn't, since two hints may now belong to different full boxes.
+- If I pick another block and press h during a search, the hint is for that block, but the cells
+  that count are still the first one's. So it may be sent elsewhere, though it could stay, with no
+  word about time. I took it that rule 16 is only about the block of the h that began the search.
+  The next h after the answer asks about the new one. Should the hint stay with the first block
+  instead?
 
 ## Rules that must always hold
 1. Every puzzle can be finished with the slides and turns that I have.
@@ -28,8 +27,8 @@
 12. After a kill or a power cut, even during a save, I get a whole position that I really had.
 13. A puzzle is solved for good once its box has been full, and not before.
 14. Asking for a hint never moves, turns or sets down a block.
-15. Once a hint has shown me a place, and for as long as I set blocks down only where hints say, I'm
-    never told that a search ran out of time.
+15. Once a hint has shown me a place, and while I set blocks down only where the newest hint says,
+    every hint shows me a place.
 16. If my block could stay but is sent elsewhere, the hint admits that time ran out.
 17. The folder that I start in never decides which game I get.
 

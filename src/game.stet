@@ -26,7 +26,7 @@ pub type Game {
   claim if @hint is some(asked) and asked.verdict is :dead_end { is_hopeless(@board) }
   // The plan that's kept for later hints is that of the newest one.
   claim if @hint is some(asked) and asked.verdict is :plan(plan) { @latest_plan == plan }
-  // While that plan works, no hint runs out of time.
+  // While that plan works, every hint has a place to show.
   claim if @hint is some(asked) and @latest_plan is some(plan) {
     if packing.leads_to_full_box(asked.board, plan) {
       asked.best_plan is not none and asked.verdict is not :out_of_time

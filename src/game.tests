@@ -174,7 +174,7 @@ test "after any play, what a hint says is true of the box as it is" (number: u8,
 type Rounds = List<(Steps, u16)> where it.size <= 8
 
 // Each search gets nowhere, or only a little way, before its time is up.
-test "a player who sets blocks down only where hints say never runs out of time" (
+test "a player who follows just the newest hint is always shown a place" (
   number: u8,
   rounds: Rounds,
 ) {

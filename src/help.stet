@@ -16,7 +16,8 @@ const explanation = "Fill the box with the blocks. The box has four dimensions, 
   + "A turn in xz swaps the block's reach along x with its reach along z, and likewise for the "
   + "other planes. ! @ # $ % ^ turn it back, and so do three more presses.\n\n"
   + "A hint marks a place for one block with ◆, or says that something has to come out.\n"
-  + "A hint prefers the place where the block is."
+  + "A hint prefers the place where the block is.\n"
+  + "Only the newest hint counts."
 
 fn entry(keys: Str, meaning: Str) -> List<Run> {
   [

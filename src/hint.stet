@@ -30,7 +30,7 @@ pub type Hint {
   // A plan can be followed to a full box that keeps what's placed.
   claim if @verdict is :plan(plan) { packing.leads_to_full_box(@board, plan) }
   claim if @best_plan is some(plan) { packing.leads_to_full_box(@board, plan) }
-  // Time never runs out while there's a place to show.
+  // Running out of time never hides a place that's known.
   claim if @verdict is :out_of_time { @best_plan is none }
   claim if @verdict is :plan(plan) { @best_plan == plan }
   // If the block can stay, the trial goes on until a plan leaves it there.
@@ -51,7 +51,7 @@ pub spec fn sends_away_needlessly(hint: Hint) -> Bool {
 }
 
 // `earlier` is the last plan that was found. It's kept if it still works, so that a player who
-// follows hints always has a place to fall back on, and never hears that time ran out.
+// follows hints always has a place to fall back on.
 pub fn Hint.new(board: Board, held: Size, earlier: Plan?, now: Duration) -> Hint {
   require held < board.blocks.size
   claim result.board == board and result.held == held

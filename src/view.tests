@@ -548,7 +548,7 @@ test "a search has five seconds each time h sets it going, however long the game
   }
 }
 
-test "in the largest box, following hints never runs out of time, however slow the search is" {
+test "in the largest box, following hints always gets a place, however slow the search is" {
   set_time_limit(120s)
   var player = Player()
   _ = player.press("p")

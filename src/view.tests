@@ -945,14 +945,16 @@ test "wherever time runs out on a block, that's admitted in full, and just there
   set_time_limit(120s)
   var player = Player()
   _ = player.press("p".repeat(1 + number % puzzles.all.size))
-  _ = player.wait_for_hint()
+  expect not words_on(player.wait_for_hint()).ends_with(admission)
+  settled = player.in_hand()
   for move in before { _ = player.hover(move) }
 
   player.effort = 0  // So it's never settled whether a block on other free cells can stay.
   var screen = player.wait_for_hint(frame_time: 5s)
   asked = player.in_hand()
   hinted = player.app.game().suggestion() else panic("it has no place to show")
-  is_unsettled = screen.contains("fits here") and asked.1 != Set.of(hinted.target.cells)
+  is_unsettled =
+    screen.contains("fits here") and asked != settled and asked.1 != Set.of(hinted.target.cells)
   for move in after + [Move.follow] {
     expect words_on(screen).ends_with(
       if is_unsettled and player.in_hand() == asked {

@@ -17,7 +17,7 @@ import ./space { Axis }
 const wide_columns = 72
 
 // The search runs between keys, this many options at a time, which takes about 10 ms.
-const effort_per_frame = 400_000
+pub const effort_per_frame = 400_000
 
 const muted = Style { dim: true }
 const good = Style { color: :green, bold: true }

@@ -1,40 +1,9 @@
-// A Session runs the view with no terminal.
-import ./autosave { Outbox }
 import ./contrast { faint_text }
 import ./screen_reader { cells_marked, marks_on, words_on }
 import ./space { Point }
-
-const up = "\x1b[A"
-const down = "\x1b[B"
-const right = "\x1b[C"
-const left = "\x1b[D"
-const escape = "\x1b"
-const first_solution = " {right} d "
-
-// Nothing can be saved here. sittings.tests has the games that are.
-with Saves = Outbox(App.new().position(), can_save: false)
-
-type Player { app: App, session: ui.Session, effort: Size = effort_per_frame }
-
-fn Player.new(size: (Int, Int) = (80, 24)) -> Player {
-  Player { app: App.new(), session: ui.Session.new(size) }
-}
-
-fn Player.frame(edit self) -> tui.Frame {
-  edit app = @app
-  effort = @effort
-  @session.render((edit provider) => with ui.View = edit provider { show(edit app, effort) })
-}
-
-// Types these keys, and returns the text on the screen.
-fn Player.press(edit self, typed: Str) -> Text {
-  @session.send_keys(typed)
-  @frame().text()
-}
-
-fn screen_after(typed: Str) -> Text {
-  var player = Player()
-  player.press(typed)
+import ./player { Player, player_after, screen_after }
+import ./typing {
+  Choices, Move, Moves, down, escape, every_key, first_solution, hard_position, left, right, up,
 }
 
 test "the first puzzle can be played to the end" {
@@ -47,24 +16,24 @@ test "the first puzzle can be played to the end" {
 test "each slide key goes its own way" {
   var player = Player()
   _ = player.press("pL")
-  start = player.app.game().board.blocks[11]
+  start = player.game().board.blocks[11]
   expect start.extent().is_inside(Point(3, 3, 3, 3))
   (there, back, axis) =
     each((right, left, Axis.x), (down, up, Axis.y), ("d", "a", :z), ("s", "w", :w))
   _ = player.press(there)
-  expect player.app.game().board.blocks[11].corner() == axis.step(1)
+  expect player.game().board.blocks[11].corner() == axis.step(1)
   _ = player.press(back)
-  expect player.app.game().board.blocks[11] == start
+  expect player.game().board.blocks[11] == start
 }
 
 test "each turn key turns in its own plane" {
   index = each(0..12)
   var player = Player()
   _ = player.press("p")
-  start = player.app.game().board.blocks[0]
+  start = player.game().board.blocks[0]
   _ = player.press("123456!@#$%^"[index..index + 1])
   turn = space.Turn { plane: space.Plane.all[index % 6], is_backward: index >= 6 }
-  expect player.app.game().board.blocks[0].shape() == start.turned(turn).shape()
+  expect player.game().board.blocks[0].shape() == start.turned(turn).shape()
 }
 
 test "a British Shift-2 and Shift-3 turn a block back" {
@@ -97,9 +66,9 @@ test "both lists of keys show a character for every turn, and typing it makes th
   for index, typed in listed {
     var player = Player()
     _ = player.press("p")
-    turned = player.app.game().board.blocks[0].turned(space.Turn { plane, is_backward: index == 1 })
+    turned = player.game().board.blocks[0].turned(space.Turn { plane, is_backward: index == 1 })
     _ = player.press(typed)
-    expect player.app.game().board.blocks[0].shape() == turned.shape()
+    expect player.game().board.blocks[0].shape() == turned.shape()
   }
 }
 
@@ -209,34 +178,13 @@ test "the help page keeps keys from the game until it's closed" {
   expect player.app == App.new()
 }
 
-// Lets this much time pass in a single frame, and returns the text on the screen.
-fn Player.wait(edit self, time: Duration) -> Text {
-  @session.advance(time)
-  @press("")
-}
-
-// Asks for a hint, and returns the screen once the search has stopped.
-fn Player.wait_for_hint(edit self, frame_time: Duration = 1ms) -> Text {
-  var screen = @press("h")
-  while screen.contains("Searching") { screen = @wait(frame_time) }
-  screen
-}
-
-// The keys that the hint on the screen tells the player to type, if it starts with these words.
-fn keys_after(screen: Str, words: Str) -> Text? {
-  (_, rest) = screen.cut_text(words)
-  (listed, _) = (try rest).cut(',')
-  listed.replace(" ", "").replace("←", left).replace("→", right).replace("↑", up).replace("↓", down)
-}
-
 test "every puzzle is solved by typing just the turns and slides that the hints name" {
   set_time_limit(120s)
   var player = Player()
   _ = player.press("n".repeat(each(0..puzzles.all.size)))
   for _ in player.app.puzzle().scramble {
-    var screen = player.wait_for_hint()
-    if keys_after(screen, "Turn it with ") is some(typed) { screen = player.press(typed) }
-    if keys_after(screen, "Slide it with ") is some(typed) { screen = player.press(typed) }
+    _ = player.wait_for_hint()
+    screen = player.type_hinted_keys()
     expect screen.contains("It's there now") and screen.contains("fits here")
     _ = player.press(" ")
   }
@@ -248,7 +196,7 @@ test "every box is filled by setting each block down on the ◆ cells, at any si
   set_time_limit(120s)
   var player = Player(each((80, 24), (60, 24), (150, 50)))
   _ = player.press("n".repeat(each(0..puzzles.all.size)))
-  size = player.app.game().board.size
+  size = player.game().board.size
   var filled = Map<Point, Char>()
   for index in reverse 0..player.app.puzzle().scramble.size {
     name = letter(index)
@@ -268,18 +216,6 @@ test "every box is filled by setting each block down on the ◆ cells, at any si
 
   screen = player.press("")
   expect marks_on(screen, size) == filled and screen.contains("The box is full!")
-}
-
-// Asks for a hint, which has to be just the cells that this block is on, and returns those.
-fn Player.expect_to_stay(edit self, name: Char) -> Set<Point> {
-  before = copy @app.game().board
-  screen = @wait_for_hint()
-  game = @app.game()
-  marked = cells_marked(screen, before.size, '◆')
-  expect game.board == before and letter(game.selected) == name
-  expect marked == Set.of(before.blocks[game.selected].cells)
-  expect words_on(screen) == "Hint: {name} goes on the ◆ cells. It's there now, so set it down."
-  marked
 }
 
 test "hints leave each block of the first puzzle where it's been lined up" {
@@ -310,7 +246,7 @@ test "each h prefers the cells that the block has been moved or turned to" {
 
 test "the ◆ cells stay behind when the block moves, until h is pressed again" {
   var player = Player()
-  size = player.app.game().board.size
+  size = player.game().board.size
   marked = player.expect_to_stay('A')
   screen = player.press("d")
   expect cells_marked(screen, size, '◆') == marked and screen.contains("Slide it with a,")
@@ -319,7 +255,7 @@ test "the ◆ cells stay behind when the block moves, until h is pressed again" 
 
 test "moving or picking a block during a search doesn't change the cells that it prefers" {
   var player = Player { ..Player(), effort: 0 }
-  board = copy player.app.game().board
+  board = copy player.game().board
   expect player.press(each("hd", "hdh", "hBhAdh")).contains("Searching")
   if each(false, true) {
     expect player.wait(5s).contains("out of time") and player.press("h").contains("Searching")
@@ -331,7 +267,7 @@ test "moving or picking a block during a search doesn't change the cells that it
 
 test "a hint falls back on the earlier place after five seconds, and h searches further" {
   var player = Player()
-  size = player.app.game().board.size
+  size = player.game().board.size
   marked = player.expect_to_stay('A')
   player.effort = 0
   _ = player.press("dh")
@@ -350,10 +286,10 @@ test "h searches further for a block that has been turned over onto the same cel
   player.effort = 1
   _ = player.press("d")
   asked = player.wait_for_hint(frame_time: 5s)
-  before = copy player.app.game()
-  expect player.press("122{left}d") == asked and player.app.game().board != before.board
+  before = copy player.game()
+  expect player.press("122{left}d") == asked and player.game().board != before.board
   expect player.press("h").contains("Searching")
-  has_kept_work = player.app.game().hint?.trial?.search == before.hint?.trial?.search
+  has_kept_work = player.game().hint?.trial?.search == before.hint?.trial?.search
   expect has_kept_work
 }
 
@@ -368,7 +304,7 @@ test "if the block in hand is set down, a hint leaves the next loose one where i
   var player = Player()
   expect player.press("n dA").contains("A is set down.")
   _ = player.expect_to_stay('B')
-  expect player.app.game().board.placed == [0]
+  expect player.game().board.placed == [0]
 }
 
 test "a block that overlaps another is sent elsewhere" {
@@ -394,7 +330,7 @@ test "a hint admits that time ran out, until h has settled that the block can st
   set_time_limit(120s)
   var player = Player()
   _ = player.press("pN134aw B444s K23215")
-  board = copy player.app.game().board
+  board = copy player.game().board
   var screen = player.wait_for_hint(frame_time: 100ms)
   expect cells_marked(screen, board.size, '◆') != Set.of(board.blocks[10].cells)
   expect words_on(screen)
@@ -409,7 +345,7 @@ test "the admission shows just while that block is in hand on the cells that wer
   _ = player.press("pL4d")
   _ = player.expect_to_stay('L')
   _ = player.press(" I2sd")
-  board = copy player.app.game().board
+  board = copy player.game().board
   asked = player.wait_for_hint(frame_time: 1s)
   marked = cells_marked(asked, board.size, '◆')
   expect marked != Set.of(board.blocks[8].cells) and words_on(asked).ends_with(admission)
@@ -519,9 +455,6 @@ test "a hint arrives in time, even where the search's first choice leads nowhere
   screen = player.wait_for_hint(frame_time: 10ms)  // This is about how long a real frame takes.
   expect screen.contains("Hint: C goes on the ◆ cells.")
 }
-
-// Three blocks in the largest box, from which the search takes well over its time limit.
-const hard_position = "pB4ds D N5d "
 
 test "a search that runs out of time admits it, and can be given more" {
   var player = Player()
@@ -635,7 +568,7 @@ test "each search has just five seconds with its own puzzle open" (errands: Erra
 test "keys work during a search, and changing the box ends it" {
   var player = Player()
   expect player.press("{hard_position}hC").contains("Searching")
-  expect player.app.game().selected == 2
+  expect player.game().selected == 2
   expect not player.press("u").contains("Searching")
   expect player.session.next_timeout() is none
 }
@@ -677,7 +610,7 @@ test "q on the help page asks about a full box, and going on leads back to the h
 test "a search goes on behind the question, and its time counts" {
   var player = Player()
   _ = player.press(" hq")
-  expect player.wait(1ms).contains(question) and player.app.game().suggestion() is not none
+  expect player.wait(1ms).contains(question) and player.game().suggestion() is not none
   _ = player.press("n{hard_position}hq")
   expect player.wait(4990ms).contains(question)
   expect player.press("n").contains("Searching")
@@ -688,30 +621,6 @@ test "the whole question is shown on a narrow screen" {
   var player = Player((40, 14))
   screen = player.press(" q")
   expect screen.contains("Quit and lose your progress?") and screen.contains("n to go on.")
-}
-
-// The arrows, Shift-Tab, Page Down, Alt-q, Alt-y, a paste, and every ASCII key except Ctrl-C.
-fn every_key() -> List<Text> {
-  var all: List<Text> = [up, down, left, right, "\x1b[Z", "\x1b[6~", "\x1bq", "\x1by"]
-  all.push("\x1b[200~qy\x1b[201~")
-  for code in 0..128 {
-    if code != 3 { all.push("{Char(u8(code))}") }
-  }
-
-  all
-}
-
-// Sets a block down in one of the puzzles, and then plays on.
-fn player_after(number: u8, choices: Choices) -> Player {
-  var player = Player()
-  _ = player.press("n".repeat(number % puzzles.all.size))
-  _ = player.wait_for_hint()
-  _ = player.press("f ")
-  for choice in choices {
-    _ = player.press(["n", "?", "u", "p", " ", "h", "1", right][choice % 8])
-  }
-
-  player
 }
 
 test "while a block is down, only y at the question quits" (number: u8, choices: Choices) {
@@ -725,22 +634,9 @@ test "while a block is down, only y at the question quits" (number: u8, choices:
   }
 
   if not can_lose { return }
-  (screen, app) = (player.press(""), player.app)
-  asked = player.press("q")
-  expect asked.contains(question)
-  for typed in every_key() {
-    var trial = copy player
-    answered = trial.press(typed)
-    expect trial.session.has_quit() == (typed == "y")
-    if typed == "y" { continue }
-    if typed == "n" or typed == escape {
-      expect answered == screen
-    } else {
-      expect answered == asked and trial.press("n") == screen
-    }
-
-    expect trial.app == app
-  }
+  player.expect_question("q", question)
+  _ = player.press("y")
+  expect player.session.has_quit()
 }
 
 const restart_question = "Start this puzzle again? Press y to clear the box, or n to go on."
@@ -775,27 +671,16 @@ test "r asks before it clears a box, and the puzzle stays solved" {
 test "only y at r's question changes anything, and just in the open puzzle" {
   set_time_limit(120s)
   var player = player_after(each(0, 6, 11), [])
-  (screen, app) = (player.press("n p"), player.app)
-  asked = player.press("r")
-  expect asked.contains(restart_question)
-  for typed in every_key() {
-    var trial = copy player
-    answered = trial.press(typed)
-    expect not trial.session.has_quit()
-    if typed == "y" {
-      for index, game in trial.app.games {
-        is_open = index == app.current
-        expect game.board == if is_open { app.puzzle().deal() } else { app.games[index].board }
-      }
-    } else if typed == "n" or typed == escape {
-      expect answered == screen and trial.app == app
-    } else {
-      expect answered == asked and trial.press("n") == screen and trial.app == app
-    }
+  _ = player.press("n p")
+  before = copy player.app
+  player.expect_question("r", restart_question)
+  _ = player.press("y")
+  expect not player.session.has_quit()
+  for index, game in player.app.games {
+    is_open = index == before.current
+    expect game.board == if is_open { before.puzzle().deal() } else { before.games[index].board }
   }
 }
-
-type Choices = List<u8> where it.size <= 40
 
 test "any keys can be drawn on a screen of any size" (choices: Choices, columns: u8, rows: u8) {
   var player = Player((Int(columns) / 2, Int(rows) / 4))
@@ -836,11 +721,11 @@ fn expected_mark(packed: Packed, game: Game, cell: Point) -> Char {
 
 // Types one key, and checks the screen against the model.
 fn Player.press_beside(edit self, edit packed: Packed, typed: Str) {
-  before = copy @app.game()
+  before = copy @game()
   screen = if typed == "h" { @wait_for_hint(frame_time: 2s) } else { @press(typed) }
   expect faint_text(@frame()) == []
   earlier = replace(edit packed, packed_after(packed, typed, before))
-  game = @app.game()
+  game = @game()
   marks = marks_on(screen, game.board.size)
   for cell, mark in marks { expect mark == expected_mark(packed, game, cell) }
   expect screen.contains("is full") == marks.all((cell, _) => filler_of(packed, cell) is not none)
@@ -848,33 +733,6 @@ fn Player.press_beside(edit self, edit packed: Packed, typed: Str) {
   expect screen.contains("out of time") == (game.hint?.verdict is some(:out_of_time))
   expect packed == earlier or game.hint is none
   expect game.suggestion()?.target.cells.all(cell => filler_of(packed, cell) is none) else true
-}
-
-type Move =
-  | slide(u8)
-  | turn(u8)
-  | pick(u8)
-  | space
-  | enter
-  | take_back
-  | ask
-  | follow
-  | visit_another
-
-type Moves = List<Move> where it.size <= 16
-
-fn Move.typed(self) -> Text {
-  match self {
-    :slide(choice) => [left, right, up, down, "a", "d", "w", "s"][choice % 8]
-    :turn(choice) => "{"123456!@#$%^".char_list()[choice % 12]}"
-    :pick(choice) => "{letter(choice % 14)}"
-    :space => " "
-    :enter => "\r"
-    :take_back => "u"
-    :ask => "h"
-    :follow => "f"
-    :visit_another => "np"
-  }
 }
 
 // Random keys seldom fill much of a box, so hints first take the play part of the way.
@@ -912,29 +770,15 @@ test "each block of a full box is lifted and put back, and then all are taken ba
 test "from wherever a block is left, a hint's keys lead to the ◆ cells" (number: u8, moves: Moves) {
   var player = Player()
   _ = player.press("n".repeat(number % puzzles.all.size))
-  size = player.app.game().board.size
+  size = player.game().board.size
   marked = cells_marked(player.wait_for_hint(), size, '◆')
   _ = player.press("{right}{right}{down}{down}ddss")
   for move in moves {
     if move is :slide(_) | :turn(_) { _ = player.press(move.typed()) }
   }
 
-  var screen = player.press("")
-  if keys_after(screen, "Turn it with ") is some(typed) { screen = player.press(typed) }
-  if keys_after(screen, "Slide it with ") is some(typed) { screen = player.press(typed) }
-  expect screen.contains("It's there now")
+  expect player.type_hinted_keys().contains("It's there now")
   expect cells_marked(player.press(" A"), size, 'A') == marked
-}
-
-// The block in hand, and the cells that it's on.
-fn Player.in_hand(self) -> (Size, Set<Point>) {
-  game = @app.game()
-  (game.selected, Set.of(game.board.blocks[game.selected].cells))
-}
-
-// Slides, turns and picks, but does nothing that would end a hint.
-fn Player.hover(edit self, move: Move) -> Text {
-  @press(if move is :slide(_) | :turn(_) | :pick(_) | :follow { move.typed() } else { "" })
 }
 
 test "wherever time runs out on a block, that's admitted in full, and just there" (
@@ -952,7 +796,7 @@ test "wherever time runs out on a block, that's admitted in full, and just there
   player.effort = 0  // So it's never settled whether a block on other free cells can stay.
   var screen = player.wait_for_hint(frame_time: 5s)
   asked = player.in_hand()
-  hinted = player.app.game().suggestion() else panic("it has no place to show")
+  hinted = player.game().suggestion() else panic("it has no place to show")
   is_unsettled =
     screen.contains("fits here") and asked != settled and asked.1 != Set.of(hinted.target.cells)
   for move in after + [Move.follow] {
@@ -982,13 +826,13 @@ test "after any hints, following just the newest one always gets another place" 
   _ = player.press("p".repeat(1 + number % puzzles.all.size))
   _ = player.wait_for_hint()
   for (asks, is_slow) in rounds {
-    if player.app.game().board.is_full() { break }
+    if player.game().board.is_full() { break }
     player.effort = if is_slow { 0 } else { effort_per_frame }
     for moves in asks {
       for move in moves { _ = player.hover(move) }
       screen = player.wait_for_hint(frame_time: 2s)
       expect words_on(screen).starts_with("Hint: ")
-      expect not cells_marked(screen, player.app.game().board.size, '◆').is_empty()
+      expect not cells_marked(screen, player.game().board.size, '◆').is_empty()
     }
 
     expect player.press("f").contains("It's there now, so set it down.")

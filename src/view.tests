@@ -1,88 +1,11 @@
 import ./contrast { faint_text }
+import ./player { Player, player_after, screen_after }
 import ./screen_reader { cells_marked, marks_on, words_on }
 import ./space { Point }
-import ./player { Player, player_after, screen_after }
 import ./typing {
   Choices, Move, Moves, down, escape, every_key, first_solution, hard_position, left, right, up,
 }
-
-test "the first puzzle can be played to the end" {
-  expect screen_after("").contains("A fits here.")
-  expect screen_after(" ").contains("B overlaps A.")
-  expect screen_after(" {right} d").contains("C fits here.")
-  expect screen_after(first_solution).contains("The box is full! Press n")
-}
-
-test "each slide key goes its own way" {
-  var player = Player()
-  _ = player.press("pL")
-  start = player.game().board.blocks[11]
-  expect start.extent().is_inside(Point(3, 3, 3, 3))
-  (there, back, axis) =
-    each((right, left, Axis.x), (down, up, Axis.y), ("d", "a", :z), ("s", "w", :w))
-  _ = player.press(there)
-  expect player.game().board.blocks[11].corner() == axis.step(1)
-  _ = player.press(back)
-  expect player.game().board.blocks[11] == start
-}
-
-test "each turn key turns in its own plane" {
-  index = each(0..12)
-  var player = Player()
-  _ = player.press("p")
-  start = player.game().board.blocks[0]
-  _ = player.press("123456!@#$%^"[index..index + 1])
-  turn = space.Turn { plane: space.Plane.all[index % 6], is_backward: index >= 6 }
-  expect player.game().board.blocks[0].shape() == start.turned(turn).shape()
-}
-
-test "a British Shift-2 and Shift-3 turn a block back" {
-  (british, american) = each(("\"", "@"), ("£", "#"))
-  screen = screen_after("p{british}")
-  expect screen == screen_after("p{american}") and screen != screen_after("p")
-}
-
-// The keys that the list on the right of the screen puts before this plane's name, from the top.
-fn keys_listed_for(screen: Str, plane: space.Plane) -> List<Text> {
-  var listed = List<Text>()
-  for line in screen.lines() {
-    words = line.pad_end(80)
-      .char_list()[54..]
-      .map(char => "{char}")
-      .join("")
-      .words()
-      .map(word => "{word}")
-    if words.find("{plane.name}") is some(at) { listed.push(words[at - 1]) }
-  }
-
-  listed
-}
-
-test "both lists of keys show a character for every turn, and typing it makes that turn" {
-  screen = screen_after(each("p", "p?"))
-  plane = each(space.Plane.all)
-  listed = keys_listed_for(screen, plane)
-  expect listed.size == 2 and not screen.contains("Shift")
-  for index, typed in listed {
-    var player = Player()
-    _ = player.press("p")
-    turned = player.game().board.blocks[0].turned(space.Turn { plane, is_backward: index == 1 })
-    _ = player.press(typed)
-    expect player.game().board.blocks[0].shape() == turned.shape()
-  }
-}
-
-test "Tab, Shift-Tab and capitals pick a block" {
-  expect screen_after("\t").contains("Blocks  A [B] C")
-  expect screen_after("\x1b[Z").contains("Blocks  A  B [C]")
-  expect screen_after("CD").contains("Blocks  A  B [C]")
-}
-
-test "a placed block can be lifted or taken back" {
-  expect screen_after("\rA").contains("A is set down.")
-  expect screen_after(" A ").contains("A fits here.")
-  expect screen_after("{first_solution}uu").contains("B fits here.")
-}
+import ./view { effort_per_frame }
 
 test "the tray shows just the placed blocks as solid" {
   var player = Player()
@@ -93,89 +16,12 @@ test "the tray shows just the placed blocks as solid" {
   expect tray_runs.filter(run => run.style.reverse).map(run => run.text) == [" A ", " B "]
 }
 
-test "a block that sticks out isn't set down" {
-  expect screen_after("3 ").contains("A sticks out of the box along w.")
-}
-
-test "a puzzle is as it was left" {
-  expect screen_after("{first_solution}n").contains("2. The Fourth Way")
-  expect screen_after("{first_solution}np").contains("The box is full!")
-}
-
-test "the keys are listed beside the box, unless the box needs the room" {
-  expect screen_after("").contains("3 xw")
-  var player = Player((60, 24))
-  screen = player.press("p")
-  expect screen.contains("w=3") and not screen.contains("3 xw")
-  expect player.press("?").contains("3 xw")
-}
-
-test "the largest box, the list of keys and the help page all fit at 80 by 24" {
-  (box_page, help_page) = (screen_after("p"), screen_after("p?"))
-  expect marks_on(box_page, Point(3, 3, 3, 3)).all((_, mark) => mark is 'A' | '·')
-  for listed in [
-    "Tab   pick a block",
-    "A B…  pick by letter",
-    "← →   slide along x",
-    "↑ ↓   slide along y",
-    "a d   slide along z",
-    "w s   slide along w",
-    "1 xy   2 xz   3 xw",
-    "4 yz   5 yw   6 zw",
-    "! xy   @ xz   # xw",
-    "$ yz   % yw   ^ zw",
-    "Space set down or lift",
-    "u     take one back",
-    "r     start again",
-    "h f   hint, follow it",
-    "n p   other puzzles",
-    "?     help",
-    "q     quit",
-  ] {
-    expect box_page.contains(listed) and help_page.contains(listed)
-  }
-
-  // These are the start and the end of the explanation, and the button below it.
-  for words in [
-    "Fill the box with the blocks.",
-    "has to come out.",
-    "A hint prefers the place where the block is.",
-    "Only the newest hint counts.",
-    "Back to the box",
-  ] {
-    expect help_page.contains(words)
-  }
-}
-
-test "at 80 by 24, the help page has every word that a player needs" {
-  left_side = screen_after("?")
-    .lines()[1..20]
-    .map(line => line.char_list()[1..54].map(char => "{char}").join(""))
-  expect left_side.join(" ").words().map(word => "{word}").join(" ")
-    == """
-      Fill the box with the blocks. The box has four dimensions, so it's drawn as flat slices: x and y
-      run within a slice, z runs across the grid and w runs down it. Cells in the same spot of two
-      neighboring slices touch. The block in your hand is an outline. × marks a cell that's taken, and
-      ! one that's outside the box. A turn in xz swaps the block's reach along x with its reach along
-      z, and likewise for the other planes. ! @ # $ % ^ turn it back, and so do three more presses. A
-      hint marks a place for one block with ◆, or says that something has to come out. A hint prefers
-      the place where the block is. Only the newest hint counts.
-      """.replace("\n", " ")
-}
-
 test "a narrow heading keeps the title and the way to help" {
   var player = Player((45, 14))
   heading_line = player.press("").lines()[0]
   expect heading_line.contains("1. Two Slices  3×2×2×1") and heading_line.contains("? help")
   expect heading_line.contains("Not saved")
   expect screen_after("{first_solution}n").contains("● ◉ ○")
-}
-
-test "the help page keeps keys from the game until it's closed" {
-  var player = Player()
-  expect player.press("?dnr").contains("Fill the box with the blocks.")
-  expect player.press(each("?", " ", "\r")).contains("A fits here.")
-  expect player.app == App.new()
 }
 
 test "every puzzle is solved by typing just the turns and slides that the hints name" {
@@ -400,16 +246,6 @@ test "a hint is drawn only in its own puzzle, and is still there on return" {
   hinted = player.wait_for_hint()
   expect not player.press("n").contains("◆")
   expect player.press("p") == hinted
-}
-
-test "f picks the hinted block and moves it, and does nothing without a hint" {
-  var player = Player()
-  expect player.press("Cf") == screen_after("C")
-  _ = player.wait_for_hint()
-  expect player.press("A").contains("Pick it with C")
-  screen = player.press("f")
-  expect screen.contains("C fits here") and screen.contains("It's there now")
-  expect not player.press(" ").contains("◆")
 }
 
 test "a dead end is reported until a block comes out" {

@@ -22,7 +22,7 @@ test "q and then y quits, and the terminal is put back" {
   expect Stdout.out.contains("B overlaps A.")
 }
 
-test "q alone quits if no block is set down" {
+test "q alone quits if no block is set down and no puzzle is solved" {
   run_as_written()
   Stdin.after(1s, each("\x1b[C1q", " uq"))
   expect main() == 0 and Terminal.mode is :normal

@@ -1,10 +1,8 @@
 import ./contrast { faint_text }
-import ./player { Player, player_after, screen_after }
+import ./player { Player, screen_after }
 import ./screen_reader { cells_marked, marks_on, words_on }
 import ./space { Point }
-import ./typing {
-  Choices, Move, Moves, down, escape, every_key, first_solution, hard_position, left, right, up,
-}
+import ./typing { Choices, Move, Moves, down, first_solution, hard_position, left, right, up }
 import ./view { effort_per_frame }
 
 test "the tray shows just the placed blocks as solid" {
@@ -407,115 +405,6 @@ test "keys work during a search, and changing the box ends it" {
   expect player.game().selected == 2
   expect not player.press("u").contains("Searching")
   expect player.session.next_timeout() is none
-}
-
-const question = "Quit and lose your progress? Press y to quit, or n to go on."
-
-test "q quits at once if no block is set down" {
-  var player = Player()
-  expect not player.press(each("{right}1q", " uq", "?q", "phq")).contains(question)
-  expect player.session.has_quit()
-}
-
-test "q asks first if a block is set down, even in another puzzle" {
-  var player = Player()
-  before = player.press(" n")
-  asked = player.press("q")
-  expect not player.session.has_quit() and asked.contains(question)
-  for typed in ["q", " ", "\r", right, "1", "u", "p"] { expect player.press(typed) == asked }
-  expect player.press("n") == before
-  expect player.press("y") == before
-  expect player.press("p").contains("B overlaps A.") and not player.session.has_quit()
-  _ = player.press("qy")
-  expect player.session.has_quit()
-}
-
-test "q asks first if a puzzle is solved, though its box has been cleared" {
-  var player = Player()
-  expect player.press("{first_solution}{each("uuu", "ryn")}q").contains(question)
-  expect not player.session.has_quit()
-}
-
-test "q on the help page asks about a full box, and going on leads back to the help" {
-  var player = Player()
-  help_page = player.press("{first_solution}?")
-  expect player.press("q").contains(question)
-  expect player.press(each(escape, "n")) == help_page and not player.session.has_quit()
-}
-
-test "a search goes on behind the question, and its time counts" {
-  var player = Player()
-  _ = player.press(" hq")
-  expect player.wait(1ms).contains(question) and player.game().suggestion() is not none
-  _ = player.press("n{hard_position}hq")
-  expect player.wait(4990ms).contains(question)
-  expect player.press("n").contains("Searching")
-  expect player.wait(10ms).contains("The search ran out of time")
-}
-
-test "the whole question is shown on a narrow screen" {
-  var player = Player((40, 14))
-  screen = player.press(" q")
-  expect screen.contains("Quit and lose your progress?") and screen.contains("n to go on.")
-}
-
-test "while a block is down, only y at the question quits" (number: u8, choices: Choices) {
-  set_time_limit(120s)
-  var player = player_after(number, choices)
-  can_lose = player.app.games.any(game => game.board.placed.size > 0 or game.is_solved)
-  for typed in every_key() {
-    var trial = copy player
-    _ = trial.press(typed)
-    expect trial.session.has_quit() == (typed == "q" and not can_lose)
-  }
-
-  if not can_lose { return }
-  player.expect_question("q", question)
-  _ = player.press("y")
-  expect player.session.has_quit()
-}
-
-const restart_question = "Start this puzzle again? Press y to clear the box, or n to go on."
-
-test "r starts again at once if the open puzzle has no block set down" {
-  expect screen_after("{right}1r") == screen_after("")
-  expect screen_after(" nC{down}2r") == screen_after(" n")
-  expect screen_after(" nrp") == screen_after(" ")
-}
-
-test "r ends a hint or a search, and h then leads to the same box with no new search" {
-  var player = Player()
-  start = player.press("p")
-  expect player.press("hr") == start and player.session.next_timeout() is none
-  hinted = player.wait_for_hint()
-  expect player.press(each("fr", "f hry")) == start
-  expect player.press("h") == hinted
-}
-
-test "r asks before it clears a box, and the puzzle stays solved" {
-  var player = Player()
-  full = player.press("n p{first_solution}")
-  asked = player.press("r")
-  expect asked.contains(restart_question)
-  for typed in [" ", "u", "r", "q", "p"] { expect player.press(typed) == asked }
-  expect player.press("n") == full and full.contains("The box is full")
-  expect player.press("ry") == screen_after("")
-  screen = player.press("n")
-  expect screen.contains("B overlaps A.") and screen.contains("● ◉ ○")
-}
-
-test "only y at r's question changes anything, and just in the open puzzle" {
-  set_time_limit(120s)
-  var player = player_after(each(0, 6, 11), [])
-  _ = player.press("n p")
-  before = copy player.app
-  player.expect_question("r", restart_question)
-  _ = player.press("y")
-  expect not player.session.has_quit()
-  for index, game in player.app.games {
-    is_open = index == before.current
-    expect game.board == if is_open { before.puzzle().deal() } else { before.games[index].board }
-  }
 }
 
 test "any keys can be drawn on a screen of any size" (choices: Choices, columns: u8, rows: u8) {

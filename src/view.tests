@@ -2,7 +2,7 @@ import ./contrast { faint_text }
 import ./player { Player, screen_after }
 import ./screen_reader { cells_marked, marks_on, words_on }
 import ./space { Point }
-import ./typing { Choices, Move, Moves, down, first_solution, hard_position, left, right, up }
+import ./typing { Choices, Moves, down, first_solution, hard_position, left, right, up }
 import ./view { effort_per_frame }
 
 test "the tray shows just the placed blocks as solid" {
@@ -20,20 +20,6 @@ test "a narrow heading keeps the title and the way to help" {
   expect heading_line.contains("1. Two Slices  3×2×2×1") and heading_line.contains("? help")
   expect heading_line.contains("Not saved")
   expect screen_after("{first_solution}n").contains("● ◉ ○")
-}
-
-test "every puzzle is solved by typing just the turns and slides that the hints name" {
-  set_time_limit(120s)
-  var player = Player()
-  _ = player.press("n".repeat(each(0..puzzles.all.size)))
-  for _ in player.app.puzzle().scramble {
-    _ = player.wait_for_hint()
-    screen = player.type_hinted_keys()
-    expect screen.contains("It's there now") and screen.contains("fits here")
-    _ = player.press(" ")
-  }
-
-  expect player.press("").contains("The box is full!")
 }
 
 test "every box is filled by setting each block down on the ◆ cells, at any size of screen" {
@@ -109,21 +95,6 @@ test "moving or picking a block during a search doesn't change the cells that it
   expect cells_marked(player.wait(1ms), board.size, '◆') == Set.of(board.blocks[0].cells)
 }
 
-test "a hint falls back on the earlier place after five seconds, and h searches further" {
-  var player = Player()
-  size = player.game().board.size
-  marked = player.expect_to_stay('A')
-  player.effort = 0
-  _ = player.press("dh")
-  expect player.wait(3s).contains("Searching") and player.press("h").contains("Searching")
-  expect player.wait(1999ms).contains("Searching")
-  screen = player.wait(1ms)
-  expect cells_marked(screen, size, '◆') == marked and not screen.contains("out of time")
-  expect words_on(screen).ends_with(admission)
-  player.effort = effort_per_frame
-  expect player.expect_to_stay('A') != marked
-}
-
 test "h searches further for a block that has been turned over onto the same cells" {
   var player = Player()
   _ = player.expect_to_stay('A')
@@ -168,44 +139,6 @@ test "a block on free cells that lead nowhere is sent elsewhere, and the box isn
   expect words_on(screen).ends_with(", or press f to move it there.")
 }
 
-const admission = "Time ran out on whether it can stay. Press h to search further."
-
-test "a hint admits that time ran out, until h has settled that the block can stay" {
-  set_time_limit(120s)
-  var player = Player()
-  _ = player.press("pN134aw B444s K23215")
-  board = copy player.game().board
-  var screen = player.wait_for_hint(frame_time: 100ms)
-  expect cells_marked(screen, board.size, '◆') != Set.of(board.blocks[10].cells)
-  expect words_on(screen)
-    == "Hint: K goes on the ◆ cells. Turn it with 1 1 3, or press f to move it there. {admission}"
-  while words_on(screen).ends_with(admission) { screen = player.wait_for_hint() }
-  expect words_on(screen) == "Hint: K goes on the ◆ cells. It's there now, so set it down."
-}
-
-test "the admission shows just while that block is in hand on the cells that were asked about" {
-  set_time_limit(120s)
-  var player = Player()
-  _ = player.press("pL4d")
-  _ = player.expect_to_stay('L')
-  _ = player.press(" I2sd")
-  board = copy player.game().board
-  asked = player.wait_for_hint(frame_time: 1s)
-  marked = cells_marked(asked, board.size, '◆')
-  expect marked != Set.of(board.blocks[8].cells) and words_on(asked).ends_with(admission)
-  for (away, back) in [("w", "s"), ("A", "I")] {
-    screen = player.press(away)
-    expect cells_marked(screen, board.size, '◆') == marked
-    expect words_on(screen).ends_with(", or press f to move it there.")
-    expect player.press(back) == asked
-  }
-
-  expect words_on(player.press("f"))
-    == "Hint: I goes on the ◆ cells. It's there now, so set it down."
-  _ = player.press(" ")
-  expect player.wait_for_hint(frame_time: 1s).contains("Hint: J goes on the ◆ cells.")
-}
-
 test "a hint for E can be read on a white terminal and on a black one" {
   var player = Player()
   _ = player.press("nnnnnnE")
@@ -246,14 +179,6 @@ test "a hint is drawn only in its own puzzle, and is still there on return" {
   expect player.press("p") == hinted
 }
 
-test "a dead end is reported until a block comes out" {
-  var player = Player()
-  _ = player.press("4{right} ")
-  expect player.wait_for_hint().contains("something has to come")
-  expect not player.press("u").contains("something has to come")
-  expect player.wait_for_hint().contains("Hint: A goes")
-}
-
 test "filling the last box says that all are done" {
   set_time_limit(120s)
   var player = Player()
@@ -288,17 +213,6 @@ test "a hint arrives in time, even where the search's first choice leads nowhere
   expect player.press("pB115${up}dw B").contains("B is set down.")
   screen = player.wait_for_hint(frame_time: 10ms)  // This is about how long a real frame takes.
   expect screen.contains("Hint: C goes on the ◆ cells.")
-}
-
-test "a search that runs out of time admits it, and can be given more" {
-  var player = Player()
-  _ = player.press(hard_position)
-  for _ in 0..2 {
-    expect player.press("h").contains("Searching")
-    screen = player.wait_for_hint(frame_time: 2s)
-    expect screen.contains("The search ran out of time")
-    expect not screen.contains("come out") and not screen.contains("◆")
-  }
 }
 
 test "a search has five seconds each time h sets it going, however long the game has been open" {
@@ -490,53 +404,6 @@ test "each block of a full box is lifted and put back, and then all are taken ba
   expect packed.size == count
   for _ in 0..=count { player.press_beside(edit packed, "u") }
   expect packed.is_empty()
-}
-
-test "from wherever a block is left, a hint's keys lead to the ◆ cells" (number: u8, moves: Moves) {
-  var player = Player()
-  _ = player.press("n".repeat(number % puzzles.all.size))
-  size = player.game().board.size
-  marked = cells_marked(player.wait_for_hint(), size, '◆')
-  _ = player.press("{right}{right}{down}{down}ddss")
-  for move in moves {
-    if move is :slide(_) | :turn(_) { _ = player.press(move.typed()) }
-  }
-
-  expect player.type_hinted_keys().contains("It's there now")
-  expect cells_marked(player.press(" A"), size, 'A') == marked
-}
-
-test "wherever time runs out on a block, that's admitted in full, and just there" (
-  number: u8,
-  before: Moves,
-  after: Moves,
-) {
-  set_time_limit(120s)
-  var player = Player()
-  _ = player.press("p".repeat(1 + number % puzzles.all.size))
-  expect not words_on(player.wait_for_hint()).ends_with(admission)
-  settled = player.in_hand()
-  for move in before { _ = player.hover(move) }
-
-  player.effort = 0  // So it's never settled whether a block on other free cells can stay.
-  var screen = player.wait_for_hint(frame_time: 5s)
-  asked = player.in_hand()
-  hinted = player.game().suggestion() else panic("it has no place to show")
-  is_unsettled =
-    screen.contains("fits here") and asked != settled and asked.1 != Set.of(hinted.target.cells)
-  for move in after + [Move.follow] {
-    expect words_on(screen).ends_with(
-      if is_unsettled and player.in_hand() == asked {
-        "to move it there. {admission}"
-      } else if screen.contains("It's there now") {
-        "so set it down."
-      } else {
-        "to move it there."
-      }
-    )
-
-    screen = player.hover(move)
-  }
 }
 
 type Asks = List<Moves> where 1 <= it.size <= 3

@@ -1,16 +1,12 @@
 import ./block { Block }
+import ./following { set_down_by_hint }
+import ./mirror { mirrored }
 import ./space { Point, Turn }
 
 // The first puzzle is solved by its hints, and the second is open.
 fn played() -> App {
   var app = App.new()
-  while not app.game().is_solved {
-    app.ask_for_hint(0s)
-    app.think(100_000, 0s)
-    app.game().follow_hint()
-    app.game().set_down_or_lift()
-  }
-
+  while not app.game().is_solved { set_down_by_hint(edit app.game()) }
   app.open_next(is_backward: false, now: 0s)
   app
 }
@@ -21,8 +17,6 @@ test "a position is restored with every puzzle as it was" {
   expect restored.current == app.current and restored.position() == app.position()
   expect restored.games.map(game => game.board) == app.games.map(game => game.board)
 }
-
-fn with_cells(block: Block, change: fn(Point) -> Point) -> Block { Block(block.cells.map(change)) }
 
 type Fault =
   | bent
@@ -52,10 +46,7 @@ fn Position.spoil(edit self, fault: Fault) {
   plan = copy @games[0].latest_plan else panic("there's no plan")
   match fault {
     :bent => @games[6].blocks[0] = Block(block.cells[1..] + [Point(2, 1, 1, 1)])
-    :mirrored => {
-      far_side = block.extent().x - 1
-      @games[6].blocks[0] = with_cells(block, cell => Point { ..cell, x: far_side - cell.x })
-    }
+    :mirrored => @games[6].blocks[0] = mirrored(block)
     :cell_missing => @games[6].blocks[0] = Block(block.cells[1..])
     :cell_repeated => @games[6].blocks[0] = Block(block.cells + [block.cells[0]])
     :block_missing => _ = @games[6].blocks.pop()
@@ -98,12 +89,6 @@ test "whatever one puzzle holds, it's refused or can be played on" (kept: Kept, 
   if parts[3] { first.is_solved = kept.is_solved }
   if parts[4] { first.latest_plan = kept.latest_plan }
   var app = App.restored(Position { ..position, current: 0 }) else return
-  for _ in 0..3 {
-    app.ask_for_hint(0s)
-    app.think(100_000, 0s)
-    app.game().follow_hint()
-    if app.game().suggestion() is not none { app.game().set_down_or_lift() }
-  }
-
+  for _ in 0..app.game().board.loose().size { set_down_by_hint(edit app.game()) }
   expect app.game().board.is_full()
 }

@@ -1,3 +1,5 @@
+import ./mirror { mirrored }
+
 const ell = Block([Point(0, 0, 0, 0), Point(1, 0, 0, 0), Point(2, 0, 0, 0), Point(2, 1, 0, 0)])
 
 // One step along each axis in turn, which is the smallest kind of block that has a handedness.
@@ -8,8 +10,6 @@ const stairs = Block([
   Point(1, 1, 1, 0),
   Point(1, 1, 1, 1),
 ])
-
-fn mirrored(block: Block) -> Block { Block(block.cells.map(cell => Point { ..cell, x: -cell.x })) }
 
 test "a block turns about its most central cell" {
   turned = ell.turned(Turn { plane: :xw })

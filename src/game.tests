@@ -1,3 +1,4 @@
+import ./following { set_down_by_hint, wait_for_hint }
 import ./packing
 import ./puzzles
 
@@ -63,11 +64,6 @@ test "a full box is taken back one block at a time" {
   }
 }
 
-fn Game.wait_for_hint(edit self) {
-  @ask_for_hint(0s)
-  while @is_thinking() { @think(100_000, 0s) }
-}
-
 // Asks for a hint that the latest plan has to answer. That takes a search only if the block is on
 // free cells where the plan doesn't have it, and then the search gets nowhere in its time.
 fn Game.fall_back_on_plan(edit self) {
@@ -85,9 +81,7 @@ test "following hints fills every box, in either order of the blocks" {
   is_backward = each(false, true)
   for placed_count in 1..=game.board.blocks.size {
     if is_backward { game.pick(game.board.blocks.size - placed_count) }
-    game.wait_for_hint()
-    game.follow_hint()
-    game.set_down_or_lift()
+    set_down_by_hint(edit game)
     expect game.board.placed.size == placed_count
 
     // After the first search, there's always a plan to answer with.
@@ -100,14 +94,14 @@ test "following hints fills every box, in either order of the blocks" {
 
 test "a hint lasts while blocks hover, and goes when one is set down or lifted" {
   var game = first_game()
-  game.wait_for_hint()
+  wait_for_hint(edit game)
   suggested = game.suggestion()
   game.pick(2)
   game.slide(:z, false)
   expect suggested is not none and game.suggestion() == suggested
   game.set_down_or_lift()
   expect game.hint is none
-  game.wait_for_hint()
+  wait_for_hint(edit game)
   game.take_back()
   expect game.hint is none
 }
@@ -116,7 +110,7 @@ test "a hint is for a loose block, even if a placed one is selected" {
   var game = first_game()
   game.set_down_or_lift()
   game.pick(0)
-  game.wait_for_hint()
+  wait_for_hint(edit game)
   expect game.selected == 1 and game.suggestion()?.index == 1
 }
 
@@ -154,19 +148,14 @@ test "after any play, what a hint says is true of the box as it is" (number: u8,
   game.play(steps)
 
   // Whatever was left running or showing has to agree with a new search.
-  game.wait_for_hint()
+  wait_for_hint(edit game)
   if game.board.is_full() { return }
   var search = packing.search_from(game.board)
   expect (game.suggestion() is none) == (search.advance(Size.largest()) is :impossible)
   if game.suggestion() is none { return }
 
   before = game.board
-  for _ in before.loose() {
-    game.wait_for_hint()
-    game.follow_hint()
-    game.set_down_or_lift()
-  }
-
+  for _ in before.loose() { set_down_by_hint(edit game) }
   expect game.board.is_full()
   expect before.placed.all(index => game.board.blocks[index] == before.blocks[index])
 }
@@ -181,7 +170,7 @@ test "a player who follows just the newest hint is always shown a place" (
   set_time_limit(120s)
   start = puzzles.all[number % puzzles.all.size].deal()
   var game = Game(start), now = 0s
-  game.wait_for_hint()
+  wait_for_hint(edit game)
   for (steps, effort) in rounds {
     game.play(steps.filter(step => step is not :space))
     if effort % 3 == 0 {
@@ -212,14 +201,14 @@ test "every puzzle is restored at each step of following its hints, with its new
   set_time_limit(120s)
   start = each(puzzles.all).deal()
   var game = Game(start)
-  game.wait_for_hint()
+  wait_for_hint(edit game)
   while game.suggestion() is some(suggested) {
     game = Game.restored(start, game.kept()) else panic("it was refused")
     game.fall_back_on_plan()
     expect game.suggestion() == suggested
     game.follow_hint()
     game.set_down_or_lift()
-    game.wait_for_hint()
+    wait_for_hint(edit game)
   }
 
   expect game.board.is_full() and Game.restored(start, game.kept())?.board == game.board

@@ -14,7 +14,7 @@ fn finished(board: Board, earlier: Plan? = none) -> Verdict {
   hint.verdict
 }
 
-// The first puzzle, with its largest block in the way of the others.
+// The first puzzle, with its smallest block, A, in the way of the others.
 fn blocked() -> Board {
   var board = puzzles.all[0].deal()
   board.turn(0, space.Turn { plane: :yz })

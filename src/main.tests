@@ -2,6 +2,7 @@
 import sockets { FakeSignals }
 import system { FakeDisk, FakeEnv, FakeLog, FakeStdin, FakeStdout }
 import unix { FakeTerminal }
+import ./typing { ctrl_c, escape, first_solution, right }
 
 // There's no home folder, so nothing is saved.
 with Env = FakeEnv.new(),
@@ -24,13 +25,13 @@ test "q and then y quits, and the terminal is put back" {
 
 test "q alone quits if no block is set down and no puzzle is solved" {
   run_as_written()
-  Stdin.after(1s, each("\x1b[C1q", " uq"))
+  Stdin.after(1s, each("{right}1q", " uq"))
   expect main() == 0 and Terminal.mode is :normal
 }
 
 test "Ctrl-C isn't a success" {
   run_as_written()
-  Stdin.after(1s, "\x03")
+  Stdin.after(1s, ctrl_c)
   expect main() == 130
 }
 
@@ -43,10 +44,10 @@ test "the terminal is put back after SIGTERM" {
 
 test "Ctrl-C ends it during the question, and the terminal is put back" {
   run_as_written()
-  Stdin.after(1s, " \x1b[C d ?q")
-  Stdin.after(2s, "\x1b")
+  Stdin.after(1s, "{first_solution}?q")
+  Stdin.after(2s, escape)
   Stdin.after(3s, "q")
-  Stdin.after(4s, "\x03")
+  Stdin.after(4s, ctrl_c)
   expect main() == 130 and Terminal.mode is :normal
   expect Stdout.out.contains("Quit and lose your progress?")
 }

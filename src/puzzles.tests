@@ -1,3 +1,5 @@
+import ./mirror { mirrored }
+
 fn titled(title: Str) -> Puzzle {
   all.first_where(puzzle => puzzle.title == title) else panic("there's no such puzzle")
 }
@@ -61,7 +63,6 @@ test "the advice for Through the Mirror works for either screw" {
 
 test "Left and Right has true mirror twins" {
   blocks = titled("Left and Right").deal().blocks
-  mirrored = Block(blocks[0].cells.map(cell => Point { ..cell, x: -cell.x }))
   expect blocks[0].turns_to(blocks[3].shape()) is none
-  expect mirrored.turns_to(blocks[3].shape()) is not none
+  expect mirrored(blocks[0]).turns_to(blocks[3].shape()) is not none
 }

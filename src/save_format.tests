@@ -1,3 +1,4 @@
+import ./following { set_down_by_hint }
 import ./puzzles
 import ./space { Turn }
 
@@ -6,10 +7,7 @@ fn well_played() -> App {
   var app = App.new()
   for _ in puzzles.all {
     app.open_next(is_backward: false, now: 0s)
-    app.ask_for_hint(0s)
-    while app.game().is_thinking() { app.think(100_000, 0s) }
-    app.game().follow_hint()
-    app.game().set_down_or_lift()
+    set_down_by_hint(edit app.game())
     app.game().turn(Turn { plane: :xw })
   }
 

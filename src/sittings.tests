@@ -5,15 +5,14 @@ import server/scenarios {
 import sim
 import extra/tui
 import ./app { App, Position }
-import ./block { Block }
 import ./main
+import ./mirror { mirrored }
 import ./puzzles
 import ./save_format
 import ./screen_reader { cells_marked, words_on }
 import ./space { Point }
+import ./typing { ctrl_c, escape, first_solution, hard_moves, right }
 
-const right = "\x1b[C"
-const ctrl_c = "\x03"
 const game_path = "/state/pack4d/game"
 const not_saved = "Not saved"
 const question = "Quit and lose your progress?"
@@ -68,7 +67,7 @@ test "however the program ends, the game comes back" with scenarios {
     // With this, the first change is still being saved when the last is shown.
     if not is_sudden { set_disk_fault(:slow(200ms)) }
     _ = first.press("p")
-    first.process.type_text("B4ds D N5d ")
+    first.process.type_text(hard_moves)
     expect becomes_true(1s, () => first.screen().contains("│ N "))
     before = first.screen()
     if is_sudden { wait(1s) }
@@ -164,9 +163,7 @@ test "a well-formed game that breaks a rule is set aside" with scenarios {
   on_new_machine(() => {
     var position = App.new().position()
     if each(true, false) {
-      edit block = position.games[6].blocks[0]
-      far_side = block.extent().x - 1
-      block = Block(block.cells.map(cell => Point { ..cell, x: far_side - cell.x }))
+      position.games[6].blocks[0] = mirrored(position.games[6].blocks[0])
     } else {
       position.games[0].placed = [0, 1]
     }
@@ -177,7 +174,7 @@ test "a well-formed game that breaks a rule is set aside" with scenarios {
     sitting = sit_down()
     expect sitting.screen().contains(damage) and sitting.screen().contains("1. Two Slices")
     expect read_file_bytes("/state/pack4d/damaged-1") == saved
-    expect not sitting.press(each("x", "{right}", "\x1b")).contains(damage)
+    expect not sitting.press(each("x", right, escape)).contains(damage)
   })
 }
 
@@ -191,7 +188,7 @@ test "a run with no terminal doesn't set a damaged game aside unseen" with scena
 test "q asks nothing, and the game comes back with its order and its dots" with scenarios {
   on_new_machine(() => {
     first = sit_down()
-    before = first.press(" {right} d n 1")
+    before = first.press("{first_solution}n 1")
     expect first.end_with("q") == 0 and not first.process.terminal_output().contains(question)
     second = sit_down()
     expect second.screen() == before and before.contains("2. The") and before.contains("● ◉ ○")
@@ -254,7 +251,7 @@ test "a puzzle that's started again comes back so, and is still solved" with sce
     first = sit_down()
     start = first.screen()
     expect first.press("{right}1r") == start
-    expect first.press("n p {right} d r").contains("Start this puzzle again?")
+    expect first.press("n p{first_solution}r").contains("Start this puzzle again?")
     expect first.press("nry") == start and first.end_with("q") == 0
     second = sit_down()
     expect second.screen() == start
@@ -280,7 +277,7 @@ test "a second copy says why it can't save, except while a hint's words show" wi
     first = sit_down()
     second = sit_down()
     expect second.screen().contains(not_saved) and words_on(second.screen()) == another_copy
-    full = second.press(" {right} d ")
+    full = second.press(first_solution)
     expect full.contains("The box is full") and words_on(full) == another_copy
     expect words_on(second.press("n")) == another_copy
     expect words_on(second.press("h")).starts_with("Hint: A goes on the ◆ cells.")
@@ -301,7 +298,7 @@ test "whatever a second copy finds and is typed, just a hint hides why it can't 
   on_new_machine(() => {
     first = sit_down()
     match finds % 4 {
-      0 => _ = first.press(" {right} d ")
+      0 => _ = first.press(first_solution)
       1 => write_file(game_path, "nonsense")
       2 => write_file("{game_path}/inside", "")
       else => {}

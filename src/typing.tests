@@ -10,8 +10,10 @@ pub const ctrl_c = "\x03"
 
 pub const first_solution = " {right} d "
 
-// Three blocks in the largest box, from which the search takes well over its time limit.
-pub const hard_position = "pB4ds D N5d "
+// These set three blocks down in the largest box, and the search then takes well over its time
+// limit. From a new game, p opens that box.
+pub const hard_moves = "B4ds D N5d "
+pub const hard_position = "p{hard_moves}"
 
 // The arrows, Shift-Tab, Page Down, Alt-q, Alt-y, a paste, and every ASCII key except Ctrl-C.
 pub fn every_key() -> List<Text> {

@@ -1,6 +1,7 @@
 import ./player { Player, screen_after }
 import ./screen_reader { marks_on }
 import ./space { Point }
+import ./typing { escape }
 
 // The keys that the list on the right of the screen puts before this plane's name, from the top.
 fn keys_listed_for(screen: Str, plane: space.Plane) -> List<Text> {
@@ -98,4 +99,10 @@ test "the help page keeps keys from the game until it's closed" {
   expect player.press("?dnr").contains("Fill the box with the blocks.")
   expect player.press(each("?", " ", "\r")).contains("A fits here.")
   expect player.app == App.new()
+}
+
+test "Esc closes the help page" {
+  var player = Player()
+  before = player.press("d")
+  expect player.press("?").contains("Back to the box") and player.press(escape) == before
 }

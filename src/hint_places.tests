@@ -170,3 +170,12 @@ test "after any hints, following just the newest one always gets another place" 
     _ = player.press(" ")
   }
 }
+
+test "h with another block during a search is for that block, but doesn't ask if it can stay" {
+  var player = Player { ..Player(), effort: 0 }
+  expect player.press("hCh").contains("Searching")
+  player.effort = effort_per_frame
+  expect words_on(player.wait(1ms))
+    == "Hint: C goes on the ◆ cells. Slide it with d, or press f to move it there."
+  _ = player.expect_to_stay('C')
+}

@@ -28,16 +28,21 @@ fn on_new_machine(scene: fn()) {
 // One run of the program.
 type Sitting { process: HostProcess }
 
-fn Sitting.new() -> Sitting { Sitting { process: start_command("", has_terminal: true) } }
-
-fn Sitting.screen(self) -> Text {
-  var pane = tui.Pane.new(80, 24, 0)
-  _ = pane.push(@process.terminal_output().bytes)
-  pane.frame(0).text()
+// `settings` are environment variables, written as in a shell.
+fn Sitting.new(settings: Str = "") -> Sitting {
+  Sitting { process: start_command(settings, has_terminal: true) }
 }
 
-fn sit_down() -> Sitting {
-  sitting = Sitting()
+fn Sitting.frame(self) -> tui.Frame {
+  var pane = tui.Pane.new(80, 24, 0)
+  _ = pane.push(@process.terminal_output().bytes)
+  pane.frame(0)
+}
+
+fn Sitting.screen(self) -> Text { @frame().text() }
+
+fn sit_down(settings: Str = "") -> Sitting {
+  sitting = Sitting(settings)
   expect becomes_true(1s, () => sitting.screen().contains("Blocks"))
   sitting
 }
@@ -288,6 +293,20 @@ test "a second copy says why it can't save, except while a hint's words show" wi
   })
 }
 
+test "a second copy counts as running, and says why it can't save after the first has ended"
+    with scenarios {
+  on_new_machine(() => {
+    first = sit_down()
+    second = sit_down()
+    expect first.end_with("q") == 0 and words_on(second.press("d")) == another_copy
+    third = sit_down()
+    expect words_on(third.screen()) == another_copy
+    expect second.end_with("q") == 0 and third.end_with("q") == 0
+    screen = sit_down().screen()
+    expect words_on(screen) == puzzles.all[0].advice and not screen.contains(not_saved)
+  })
+}
+
 type Choices = List<u8> where it.size <= 12
 
 test "whatever a second copy finds and is typed, just a hint hides why it can't save" (
@@ -417,5 +436,34 @@ test "whatever fails, q quits without asking only if the game is safe" with scen
 
     scenarios.power_loss()
     if code == 0 { expect saved_game().game().board.placed == [0, 1] }
+  })
+}
+
+fn has_color(frame: tui.Frame) -> Bool {
+  styles = frame.runs().flat_map(runs => runs.map(run => run.style))
+  styles.any(style => style.color is not :usual or style.background is not :usual)
+}
+
+test "NO_COLOR takes away just the colors, and a placed block is in reverse video" with scenarios {
+  on_new_machine(() => {
+    (colored, plain) = (sit_down(), sit_down("NO_COLOR=1 XDG_STATE_HOME=/other"))
+    expect plain.press(" ") == colored.press(" ")
+    expect has_color(colored.frame()) and not has_color(plain.frame())
+
+    // B is in hand, and overlaps two of A's three cells.
+    box_rows = plain.frame().runs().filter(runs => runs.any(run => run.text.contains("│")))
+    reversed = box_rows.flat_map(runs => runs.filter(run => run.style.reverse))
+    solid = reversed.map(run => run.text).join("")
+    expect solid.count("A") == 1 and solid.count("×") == 2 and solid.count("B") == 0
+  })
+}
+
+test "--help and an unknown option need no terminal, and make no folder" with scenarios {
+  on_new_machine(() => {
+    helped = scenarios.run_command("--help")
+    expect helped.exit_code == 0 and helped.stdout.starts_with("usage: pack4d")
+    refused = scenarios.run_command("--nonsense")
+    expect refused.exit_code == 2 and refused.stderr.contains("unknown option")
+    scenarios.main_host().edit_disk(disk => { expect not disk.is_folder("/state") })
   })
 }

@@ -56,3 +56,14 @@ test "any keys can be drawn on a screen of any size" (choices: Choices, columns:
     expect player.press("").lines().size <= Int(rows) / 4
   }
 }
+
+test "the status names the overlapped blocks in the order of their letters" {
+  expect screen_after("B{right} A ").contains("C overlaps A, B.")
+}
+
+test "the status names each axis that a block sticks out along, and Space then changes nothing" {
+  var player = Player()
+  screen = player.press("C13")
+  expect screen.contains("C sticks out of the box along y and w. Keep turning it.")
+  expect player.press(" ") == screen
+}

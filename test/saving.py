@@ -145,6 +145,22 @@ def test_suspended_copy():
     assert b"Another copy" not in first.output and placed(state, 1) == [1]
 
 
+def test_linked_game():
+    state = new_folder()
+    Sitting(XDG_STATE_HOME=state).quit(" q")
+    link, moved = Path(state, "pack4d/game"), Path(state, "pack4d/moved")
+    link.rename(moved)
+    link.symlink_to("moved")
+    saved = moved.read_bytes()
+
+    sitting = Sitting(XDG_STATE_HOME=state)
+    for words in ["Not saved", "A fits here.", "This box is an ordinary solid one"]:
+        sitting.wait_for(words)
+    sitting.quit(" qy")
+    assert os.readlink(link) == "moved" and moved.read_bytes() == saved
+    assert sorted(os.listdir(link.parent)) == ["game", "lock", "moved"]
+
+
 def test_folders():
     for unset in [{}, {"XDG_STATE_HOME": ""}]:
         home = new_folder()
@@ -216,6 +232,7 @@ def test_relative_home():
 test_endings()
 test_failing_writes()
 test_suspended_copy()
+test_linked_game()
 test_folders()
 test_relative_state_home()
 test_relative_home()

@@ -80,7 +80,7 @@ pub fn App.open_next(edit self, is_backward: Bool, now: Duration) {
 
 pub fn App.ask_for_hint(edit self, now: Duration) {
   claim if (old self).game().hint is some(before)
-      and (before.verdict is not :plan(_) or is_about(before, @game().board, @game().selected)) {
+      and (before.shown_plan() is none or is_about(before, @game().board, @game().selected)) {
     @game().hint is some(after) and carries_on(before, after, @time_open(@current, now))
   }
 
@@ -90,7 +90,7 @@ pub fn App.ask_for_hint(edit self, now: Duration) {
 pub fn App.think(edit self, effort: Size, now: Duration) {
   claim if (old self).game().hint is some(before) {
     @game().hint is some(after)
-      and keeps_to_deadline(before.verdict, after.verdict, @time_open(@current, now))
+      and keeps_to_deadline(before.status, after.status, @time_open(@current, now))
   }
 
   @game().think(effort, @time_open(@current, now))

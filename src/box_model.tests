@@ -43,8 +43,9 @@ fn Player.press_beside(edit self, edit packed: Packed, typed: Str) {
   marks = marks_on(screen, game.board.size)
   for cell, mark in marks { expect mark == expected_mark(packed, game, cell) }
   expect screen.contains("is full") == marks.all((cell, _) => filler_of(packed, cell) is not none)
-  expect screen.contains("has to come") == (game.hint?.verdict is some(:dead_end))
-  expect screen.contains("out of time") == (game.hint?.verdict is some(:out_of_time))
+  has_no_plan = game.hint?.plan is none
+  expect screen.contains("has to come") == (has_no_plan and game.hint?.status is some(:settled))
+  expect screen.contains("out of time") == (has_no_plan and game.hint?.status is some(:out_of_time))
   expect packed == earlier or game.hint is none
   expect game.suggestion()?.target.cells.all(cell => filler_of(packed, cell) is none) else true
 }

@@ -13,8 +13,7 @@ pub type Game {
   pub readonly selected: Size = 0,
   pub readonly is_solved: Bool,
   pub readonly hint: Hint? = none,
-  // The block that the hint is for. The rest of its plan stays hidden.
-  hinted: Size = 0,
+  // The plan of the newest hint that showed a place. It outlasts that hint, and is saved.
   latest_plan: Plan? = none,
 }
   claim @selected < @board.blocks.size
@@ -23,18 +22,18 @@ pub type Game {
     keeps_placed(asked.board, @board) and asked.board.placed == @board.placed
   }
   // It says that something has to come out only if that's true of the box as it is now.
-  claim if @hint is some(asked) and asked.verdict is :dead_end { is_hopeless(@board) }
+  claim if @hint is some(asked) and asked.status is :settled and asked.plan is none {
+    is_hopeless(@board)
+  }
   // The plan that's kept for later hints is that of the newest one.
-  claim if @hint is some(asked) and asked.verdict is :plan(plan) { @latest_plan == plan }
+  claim if @hint is some(asked) and asked.shown_plan() is some(plan) { @latest_plan == plan }
   // While that plan works, every hint has a place to show.
   claim if @hint is some(asked) and @latest_plan is some(plan) {
-    if packing.leads_to_full_box(asked.board, plan) {
-      asked.best_plan is not none and asked.verdict is not :out_of_time
-    }
+    if packing.leads_to_full_box(asked.board, plan) { asked.plan is not none }
   }
   // It's for a block that's still loose.
-  claim if @hint is not none {
-    @hinted < @board.blocks.size and not @board.is_placed(@hinted)
+  claim if @hint is some(asked) {
+    asked.hinted < @board.blocks.size and not @board.is_placed(asked.hinted)
   }
   // A puzzle is solved for good once its box has been full, and not before.
   claim if is_filled(@board) { @is_solved }
@@ -205,7 +204,7 @@ pub fn Game.ask_for_hint(edit self, now: Duration) {
 
   // There's a hint for as long as any block is loose, and it's for the one in hand.
   claim if any index in 0..@board.blocks.size { not @board.is_placed(index) } {
-    @hint is not none and @hinted == @selected
+    @hint?.hinted == @selected
   }
 
   claim @board.is_placed(old @selected) or @selected == old @selected
@@ -213,35 +212,35 @@ pub fn Game.ask_for_hint(edit self, now: Duration) {
   // Asking again never starts a search over, unless a place has been shown and it's now about
   // another block or other cells.
   claim if old @hint is some(before)
-      and (before.verdict is not :plan(_) or is_about(before, @board, @selected)) {
+      and (before.shown_plan() is none or is_about(before, @board, @selected)) {
     @hint is some(after) and carries_on(before, after, now)
   }
 
   // Unless it carries a search on or repeats a dead end, it's about where the block is now.
-  claim if old @hint?.verdict is none | some(:plan(_)) and not @board.is_placed(@selected) {
+  claim if (old @hint is none or (old @hint)?.shown_plan() is not none)
+      and not @board.is_placed(@selected) {
     @hint is some(after) and is_about(after, @board, @selected) and not sends_away_needlessly(after)
   }
 
   @pick_loose()
   if @board.is_placed(@selected) { return }
-  @hinted = @selected
   if edit @hint is some(asked) and not asked.is_outdated(@board, @selected) {
-    asked.allow_more_time(now)
+    asked.ask_again(@selected, now)
   } else {
     @hint = Hint(@board, @selected, @latest_plan, now)
   }
 }
 
-pub fn Game.is_thinking(self) -> Bool { @hint?.verdict is some(:searching(_)) }
+pub fn Game.is_thinking(self) -> Bool { @hint?.status is some(:searching(_)) }
 
 pub fn Game.think(edit self, effort: Size, now: Duration) {
   claim @board == old @board
   claim if old @hint is some(before) {
-    @hint is some(after) and keeps_to_deadline(before.verdict, after.verdict, now)
+    @hint is some(after) and keeps_to_deadline(before.status, after.status, now)
   }
 
   // Only running out of time makes it give up on a place that the block could stay in.
-  claim if old @hint is some(before) and before.verdict is :searching(until) and now < until {
+  claim if old @hint is some(before) and before.status is :searching(until) and now < until {
     @hint is some(after)
       and is_about(after, before.board, before.held)
       and not sends_away_needlessly(after)
@@ -249,7 +248,7 @@ pub fn Game.think(edit self, effort: Size, now: Duration) {
 
   edit asked = @hint else return
   asked.think(effort, now)
-  if asked.verdict is :plan(plan) { @latest_plan = plan }
+  if asked.shown_plan() is some(plan) { @latest_plan = plan }
 }
 
 pub fn Game.suggestion(self) -> Suggestion? {
@@ -257,7 +256,7 @@ pub fn Game.suggestion(self) -> Suggestion? {
   claim if result is some(suggested) {
     not @board.is_placed(suggested.index)
       and @hint is some(asked)
-      and asked.verdict is :plan(plan)
+      and asked.shown_plan() is some(plan)
       and packing.leads_to_full_box(asked.board, plan)
       and plan[suggested.index] == suggested.target
   }
@@ -267,11 +266,12 @@ pub fn Game.suggestion(self) -> Suggestion? {
     packing.is_good_place(@board, suggested.index, suggested.target)
   }
 
-  // A plan is never held back.
-  claim (result is not none) == (@hint?.verdict is some(:plan(_)))
+  // A plan is never held back once the search has stopped, even if it ran out of time.
+  claim (result is not none) == (@hint?.plan is not none and not @is_thinking())
 
-  some(:plan(plan)) = @hint?.verdict else return none
-  Suggestion { index: @hinted, target: plan[@hinted] }
+  asked = try @hint
+  plan = try asked.shown_plan()
+  Suggestion { index: asked.hinted, target: plan[asked.hinted] }
 }
 
 // Turns and slides the hinted block to its place, and leaves the player to set it down.

@@ -1,7 +1,7 @@
 // Puts a hint into words.
 import extra/tui { Run, Style }
 import ./game { Game, Suggestion }
-import ./hint { is_about, sends_away_needlessly }
+import ./hint { Status, is_about, sends_away_needlessly }
 import ./keys
 import ./puzzles { letter }
 import ./slices
@@ -19,34 +19,37 @@ pub fn describe(game: Game) -> Run? {
     result is some(words) and words.text.ends_with(admission)
   }
 
+  asked = try game.hint
   if game.suggestion() is some(suggested) {
     var text = "Hint: {letter(suggested.index)} goes on the ◆ cells. {next_step(game, suggested)}"
-    if is_left_unsettled(game, suggested) { text += " {admission}" }
+
+    // The admission says to press h, which searches further only for that block on those cells.
+    if asked.status is :out_of_time
+        and suggested.index == game.selected
+        and asked.was_asked_at(game.board, game.selected) {
+      text += " {admission}"
+    }
+
     return Run { text, style: slices.line_style(suggested.index) }
   }
 
-  match try game.hint?.verdict {
+  why_no_place(asked.status)
+}
+
+fn why_no_place(status: Status) -> Run {
+  match status {
     :searching(_) => Run { text: "Searching for a way to fill the box…" }
     :out_of_time => Run {
       text: "The search ran out of time, so there may or may not be a way from here. Press h to "
         + "search further.",
       style: Style { color: :yellow },
     }
-    :dead_end => Run {
+    :settled => Run {
       text: "The other blocks can't fill the space that's left, so something has to come out. "
         + "Press u to take back the last block.",
       style: Style { color: :red, bold: true },
     }
-    :plan(_) => panic("a plan always makes a suggestion")
   }
-}
-
-// Whether the hinted block is in hand on cells where time ran out on it, so h would search further.
-fn is_left_unsettled(game: Game, suggested: Suggestion) -> Bool {
-  suggested.index == game.selected
-    and game.hint is some(asked)
-    and asked.is_unsettled()
-    and asked.was_asked_at(game.board, game.selected)
 }
 
 fn next_step(game: Game, suggested: Suggestion) -> Text {

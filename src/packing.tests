@@ -171,10 +171,10 @@ test "a hint leaves a block where it is just if the model can finish from there"
     hovering.lift(index)
 
     var asked = Hint(hovering, index, if has_earlier_plan { puzzle.solution() } else { none }, 0s)
-    while asked.verdict is :searching(_) { asked.think(100, 0s) }
-    stays = asked.verdict is :plan(plan) and plan[index].has_cells_of(board.blocks[index])
+    while asked.status is :searching(_) { asked.think(100, 0s) }
+    stays = asked.shown_plan() is some(plan) and plan[index].has_cells_of(board.blocks[index])
     expect stays == model_can_finish(board)
-    expect (asked.verdict is :dead_end) == not model_can_finish(hovering)
+    expect asked.status is :settled and (asked.plan is none) == not model_can_finish(hovering)
     if board.is_full() { break }
   }
 }

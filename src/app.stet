@@ -10,11 +10,6 @@ pub type App {
   // When the current puzzle was opened, and how long each one had been open before that.
   opened_at: Duration = 0s,
   earlier_time: List<Duration>,
-  pub shows_help: Bool = false,
-  pub asks_to_quit: Bool = false,
-  pub asks_to_restart: Bool = false,
-  pub tells_of_damage: Bool = false,
-  pub tells_of_other_copy: Bool = false,
 }
   claim @current < @games.size and @earlier_time.size == @games.size
   // Only opening another puzzle stops or starts a clock.
@@ -38,10 +33,7 @@ pub fn App.position(self) -> Position {
 // Returns none unless play could lead to all of this position.
 pub fn App.restored(position: Position) -> App? {
   claim if result is some(app) { app.position() == position }
-  claim if result is some(app) {
-    app.games.all(game => game.hint is none)
-      and not (app.shows_help or app.asks_to_quit or app.asks_to_restart)
-  }
+  claim if result is some(app) { app.games.all(game => game.hint is none) }
 
   if position.games.size != puzzles.all.size or position.current >= position.games.size {
     return none

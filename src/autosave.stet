@@ -1,6 +1,6 @@
 // Saves each change in a task of its own, so that keys don't wait for the disk.
 import tasks
-import ./app { App, Position }
+import ./app { Position }
 import ./store { Store }
 
 const became_due = tasks.Notify.new()
@@ -78,17 +78,18 @@ pub fn save_now(position: Position) -> Bool {
   Saves.is_up_to_date()
 }
 
-// Saves what `play` offers while it runs, and then the game as it has left it. Call this under
-// `with Saves`.
-pub fn during<R>(store: Store, edit app: App, play: fn(edit App) -> R) -> R {
-  ending = tasks.cancel_when(
-    () => play(edit app),
+// Saves what `play` offers while it runs. Call this under `with Saves`, and then `save_last`.
+pub fn during<R>(store: Store, play: fn() -> R) -> R {
+  tasks.cancel_when(
+    () => play(),
     () => while became_due.wait_for_item(() => Saves.start()) is :ok(position) {
       Saves.finish(store.save(position))
     },
   )
+}
 
-  Saves.offer(app.position())
-  if not Saves.is_up_to_date() { _ = store.save(app.position()) }
-  ending
+// Saves the game as play has left it, unless that's been done. The saving task has ended by now.
+pub fn save_last(store: Store, position: Position) {
+  Saves.offer(position)
+  if not Saves.is_up_to_date() { _ = store.save(position) }
 }

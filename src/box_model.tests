@@ -55,7 +55,7 @@ test "after any keys, the screen agrees with a plain model" (number: u8, start: 
   set_time_limit(120s)
   var player = Player(), packed: Packed = []
   _ = player.press("p".repeat(1 + number % puzzles.all.size))
-  count = player.app.puzzle().scramble.size
+  count = player.block_count()
   for _ in 0..count - start % (count + 1) {
     for typed in ["h", "f", " "] { player.press_beside(edit packed, typed) }
   }
@@ -68,7 +68,7 @@ test "each block of a full box is lifted and put back, and then all are taken ba
   var player = Player(), packed: Packed = []
   _ = player.press("n".repeat(each(0..puzzles.all.size)))
   key = each(" ", "\r")
-  count = player.app.puzzle().scramble.size
+  count = player.block_count()
   for _ in 0..count {
     for typed in ["h", "f", key] { player.press_beside(edit packed, typed) }
   }

@@ -1,10 +1,10 @@
 // The list of keys beside the box, and the page that explains the game.
 import extra/term_ui as ui
 import extra/tui { Run, Style }
-import ./app { App }
 import ./keys { turn_key }
 import ./quitting
 import ./space { Plane }
+import ./view_state { ViewState }
 
 pub const legend_columns = 22
 
@@ -58,16 +58,16 @@ pub fn legend() {
   line("q", "quit")
 }
 
-pub fn dialog(edit app: App) {
+pub fn dialog(edit state: ViewState) {
   ui.dialog("help", "Packing in Four Dimensions", width: :fill, height: :fill, gap: 1, () => {
     ui.row(gap: 2, padding: (1, 0), () => {
       ui.text(explanation, width: :fill)
       ui.column(width: :fixed(legend_columns), legend)
     })
 
-    if ui.button("close", "Back to the box") { app.shows_help = false }
-    if ui.is_pressed(:escape) { app.shows_help = false }
-    if ui.is_pressed(:char('?')) { app.shows_help = false }
-    if ui.is_pressed(:char('q')) { quitting.request(edit app) }
+    if ui.button("close", "Back to the box") { state.shows_help = false }
+    if ui.is_pressed(:escape) { state.shows_help = false }
+    if ui.is_pressed(:char('?')) { state.shows_help = false }
+    if ui.is_pressed(:char('q')) { quitting.request(edit state) }
   })
 }

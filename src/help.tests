@@ -98,7 +98,7 @@ test "the help page keeps keys from the game until it's closed" {
   var player = Player()
   expect player.press("?dnr").contains("Fill the box with the blocks.")
   expect player.press(each("?", " ", "\r")).contains("A fits here.")
-  expect player.app == App.new()
+  expect player.state == Player().state
 }
 
 test "Esc closes the help page" {

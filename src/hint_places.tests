@@ -12,7 +12,7 @@ test "every box is filled by setting each block down on the ◆ cells, at any si
   _ = player.press("n".repeat(each(0..puzzles.all.size)))
   size = player.game().board.size
   var filled = Map<Point, Char>()
-  for index in reverse 0..player.app.puzzle().scramble.size {
+  for index in reverse 0..player.block_count() {
     name = letter(index)
     _ = player.press("{name}")
     screen = player.wait_for_hint()
@@ -136,7 +136,7 @@ test "in the largest box, following hints always gets a place, however slow the 
   _ = player.press("p")
   _ = player.wait_for_hint()
   player.effort = each(0, effort_per_frame)
-  for _ in player.app.puzzle().scramble {
+  for _ in 0..player.block_count() {
     _ = player.press("{right}{right}{down}{down}ddss")
     expect player.wait_for_hint(frame_time: 2s).contains("goes on the ◆ cells.")
     _ = player.press("f ")

@@ -9,7 +9,7 @@ test "every puzzle is solved by typing just the turns and slides that the hints 
   set_time_limit(120s)
   var player = Player()
   _ = player.press("n".repeat(each(0..puzzles.all.size)))
-  for _ in player.app.puzzle().scramble {
+  for _ in 0..player.block_count() {
     _ = player.wait_for_hint()
     screen = player.type_hinted_keys()
     expect screen.contains("It's there now") and screen.contains("fits here")

@@ -1,12 +1,12 @@
 // What each key does.
 import extra/term_ui as ui
-import ./app { App }
 import ./autosave
 import ./game { Game }
 import ./puzzles
 import ./quitting
 import ./restarting
 import ./space { Plane, Turn }
+import ./view_state { ViewState }
 
 // The backward keys are Shift and the same digit on a US keyboard.
 pub table turn_key(plane: Plane, is_backward: Bool) -> Char {
@@ -24,22 +24,33 @@ pub table turn_key(plane: Plane, is_backward: Bool) -> Char {
   :zw | true  => '^'
 }
 
-pub fn handle(edit app: App) {
-  ui.intercept_keys(event => {
-    app.tells_of_damage = false
+pub fn handle(edit state: ViewState) {
+  dismiss_damage_at_any_key(edit state)
+  save_before_suspending()
+  play(edit state.app.game())
+  if ui.is_pressed(:char('h')) { state.app.ask_for_hint(ui.elapsed()) }
+  if ui.is_pressed(:char('n')) { state.app.open_next(is_backward: false, now: ui.elapsed()) }
+  if ui.is_pressed(:char('p')) { state.app.open_next(is_backward: true, now: ui.elapsed()) }
+  if ui.is_pressed(:char('r')) { restarting.request(edit state) }
+  if ui.is_pressed(:char('?')) { state.shows_help = true }
+  if ui.is_pressed(:char('q')) { quitting.request(edit state) }
+}
 
-    // Nothing can be saved while the program is suspended.
+// The words about damage hide the advice and any hint, so they last only until the first key. That
+// key still does its usual job.
+fn dismiss_damage_at_any_key(edit state: ViewState) {
+  ui.intercept_keys(_ => {
+    if state.notice == :was_set_aside { state.notice = none }
+    false
+  })
+}
+
+// Nothing can be saved while the program is suspended. Ctrl-Z is passed on, and suspends it.
+fn save_before_suspending() {
+  ui.intercept_keys(event => {
     if event is :key(:char('z'), :ctrl) { autosave.catch_up() }
     false
   })
-
-  play(edit app.game())
-  if ui.is_pressed(:char('h')) { app.ask_for_hint(ui.elapsed()) }
-  if ui.is_pressed(:char('n')) { app.open_next(is_backward: false, now: ui.elapsed()) }
-  if ui.is_pressed(:char('p')) { app.open_next(is_backward: true, now: ui.elapsed()) }
-  if ui.is_pressed(:char('r')) { restarting.request(edit app) }
-  if ui.is_pressed(:char('?')) { app.shows_help = true }
-  if ui.is_pressed(:char('q')) { quitting.request(edit app) }
 }
 
 fn play(edit game: Game) {

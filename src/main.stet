@@ -9,6 +9,7 @@ import extra/term_ui as ui
 import ./autosave { Outbox, Saves }
 import ./store { Opened }
 import ./view
+import ./view_state { ViewState }
 
 // Turn and slide four-dimensional blocks into a box.
 data Options is cli.Cli {}
@@ -18,23 +19,23 @@ const time_to_stop = 5s
 
 // Opens the saved game, and runs the view until it ends.
 fn play() -> ui.Ending {
-  Opened { store: kept_in, app: opened, was_set_aside, is_second_copy } = store.open()
-  var app = opened
-  app.tells_of_damage = was_set_aside
-  app.tells_of_other_copy = is_second_copy
+  Opened { store: kept_in, app, notice } = store.open()
+  var state = ViewState(app, notice)
 
   // The mouse isn't used, so it's left to the terminal for selecting text.
   options = ui.Options { uses_mouse: false, redraw_on: autosave.finished }
-  with Saves = Outbox(app.position(), kept_in.can_save()) {
-    autosave.during(
+  with Saves = Outbox(state.app.position(), kept_in.can_save()) {
+    ending = autosave.during(
       kept_in,
-      edit app,
-      (edit current) => ui.run(
-        edit current,
+      () => ui.run(
+        edit state,
         options,
         (edit draft, edit provider) => with ui.View = edit provider { view.show(edit draft) },
       ),
     )
+
+    autosave.save_last(kept_in, state.app.position())
+    ending
   }
 }
 

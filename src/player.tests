@@ -9,15 +9,18 @@ import ./screen_reader { cells_marked, words_on }
 import ./space { Point }
 import ./typing { Choices, Move, down, escape, every_key, left, right, up }
 import ./view { effort_per_frame }
+import ./view_state { ViewState }
 
 // `effort` is the work that a search does in each frame. With none, no search can finish.
-pub data Player { app: App, session: ui.Session, effort: Size = effort_per_frame }
+pub data Player { state: ViewState, session: ui.Session, effort: Size = effort_per_frame }
 
 pub fn Player.new(size: (Int, Int) = (80, 24)) -> Player {
-  Player { app: App.new(), session: ui.Session.new(size) }
+  Player { state: ViewState(App.new()), session: ui.Session.new(size) }
 }
 
-pub fn Player.game(self) -> read Game { @app.game() }
+pub fn Player.game(self) -> read Game { @state.app.game() }
+
+pub fn Player.block_count(self) -> Size { @state.app.puzzle().scramble.size }
 
 // The block in hand, and the cells that it's on.
 pub fn Player.in_hand(self) -> (Size, Set<Point>) {
@@ -26,12 +29,14 @@ pub fn Player.in_hand(self) -> (Size, Set<Point>) {
 }
 
 pub fn Player.frame(edit self) -> tui.Frame {
-  edit app = @app
+  edit state = @state
   effort = @effort
 
   // Nothing can be saved here. sittings.tests has the games that are.
-  with Saves = Outbox(app.position(), can_save: false) {
-    @session.render((edit provider) => with ui.View = edit provider { view.show(edit app, effort) })
+  with Saves = Outbox(state.app.position(), can_save: false) {
+    @session.render((edit provider) => with ui.View = edit provider {
+      view.show(edit state, effort)
+    })
   }
 }
 
@@ -109,7 +114,7 @@ pub fn player_after(number: u8, choices: Choices) -> Player {
 // Opens a question with `key`, and tries every key but y at it. None may quit or change anything,
 // and just n and Esc go back. The question is left open.
 pub fn Player.expect_question(edit self, key: Str, words: Str) {
-  (screen, app) = (@press(""), @app)
+  (screen, state) = (@press(""), @state)
   asked = @press(key)
   expect asked.contains(words)
   for typed in every_key().filter(typed => typed != "y") {
@@ -121,6 +126,6 @@ pub fn Player.expect_question(edit self, key: Str, words: Str) {
       expect answered == asked and trial.press("n") == screen
     }
 
-    expect not trial.session.has_quit() and trial.app == app
+    expect not trial.session.has_quit() and trial.state == state
   }
 }

@@ -1,28 +1,28 @@
 // Saves and ends the program when the player wants to, but asks first if progress would be lost.
 import extra/term_ui as ui
-import ./app { App }
 import ./autosave
-import ./question
+import ./question { Question }
+import ./view_state { ViewState }
 
 const words = "Quit and lose your progress? Press y to quit, or n to go on."
 
-pub fn request(edit app: App) {
-  claim app.games == old app.games
+pub fn request(edit state: ViewState) {
+  claim state.app.games == old state.app.games
   claim autosave.save_now.calls.size == 1
-  claim before autosave.save_now(position) { position == (old app).position() }
+  claim before autosave.save_now(position) { position == (old state.app).position() }
   claim if autosave.save_now returned false
-      and app.games.any(game => game.board.placed.size > 0 or game.is_solved) {
-    app.asks_to_quit and ui.quit never called
+      and state.app.games.any(game => game.board.placed.size > 0 or game.is_solved) {
+    state.question == :quit and ui.quit never called
   } else {
     ui.quit called
   }
 
-  is_saved = autosave.save_now(app.position())
-  if not is_saved and app.has_progress() { app.asks_to_quit = true } else { ui.quit() }
+  is_saved = autosave.save_now(state.app.position())
+  if not is_saved and state.app.has_progress() { state.question = :quit } else { ui.quit() }
 }
 
-pub fn dialog(edit is_open: Bool) {
+pub fn dialog(edit asked: Question?) {
   claim before ui.quit() { ui.is_pressed(:char('y'), :plain, _) returned true }
 
-  question.ask("Quit", words, edit is_open, () => ui.quit())
+  question.ask("Quit", words, edit asked, () => ui.quit())
 }

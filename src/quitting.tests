@@ -55,7 +55,7 @@ test "the whole question is shown on a narrow screen" {
 test "with progress to lose, only y at the question quits" (number: u8, choices: Choices) {
   set_time_limit(120s)
   var player = player_after(number, choices)
-  can_lose = player.app.games.any(game => game.board.placed.size > 0 or game.is_solved)
+  can_lose = player.state.app.games.any(game => game.board.placed.size > 0 or game.is_solved)
   for typed in every_key() {
     var trial = copy player
     _ = trial.press(typed)

@@ -34,11 +34,11 @@ test "only y at r's question changes anything, and just in the open puzzle" {
   set_time_limit(120s)
   var player = player_after(each(0, 6, 11), [])
   _ = player.press("n p")
-  before = copy player.app
+  before = copy player.state.app
   player.expect_question("r", restart_question)
   _ = player.press("y")
   expect not player.session.has_quit()
-  for index, game in player.app.games {
+  for index, game in player.state.app.games {
     is_open = index == before.current
     expect game.board == if is_open { before.puzzle().deal() } else { before.games[index].board }
   }

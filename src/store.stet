@@ -15,12 +15,10 @@ pub type Store {
   presence: io.Lock? = none,
 }
 
-pub data Opened {
-  store: Store = Store {},
-  app: App = App.new(),
-  was_set_aside: Bool = false,
-  is_second_copy: Bool = false,
-}
+// What the player has to be told about the saved game. A second copy never sets one aside.
+pub type Notice = was_set_aside | second_copy
+
+pub data Opened { store: Store = Store {}, app: App = App.new(), notice: Notice? = none }
 
 // Opens the saved game, or else a new one.
 pub fn open() -> Opened {
@@ -33,18 +31,19 @@ pub fn open() -> Opened {
   }
 
   // Another copy is blamed just if one was found, whatever else has gone wrong.
-  claim result.is_second_copy == (join returned (_, :another_copy))
+  claim (result.notice == :second_copy) == (join returned (_, :another_copy))
 
   folder = open_folder() catch _ { return Opened {} }
   (presence, company) = join(folder)
-  var opened = Opened { store: Store { presence }, is_second_copy: company is :another_copy }
+  var opened = Opened { store: Store { presence } }
+  if company is :another_copy { opened.notice = :second_copy }
   match load(folder) {
     :missing => {}
     :sound(app) => opened.app = app
     :unreadable => return opened
     :damaged => if company is :alone {
       set_aside(folder) catch _ { return opened }
-      opened.was_set_aside = true
+      opened.notice = :was_set_aside
     }
   }
 

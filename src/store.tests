@@ -32,7 +32,7 @@ test "the game is kept under XDG_STATE_HOME, or else in the home folder" {
   expect open().is_new_game()
   save_and_end(with_block_down(0))
   opened = open()
-  expect opened.app.position() == with_block_down(0) and not opened.was_set_aside
+  expect opened.app.position() == with_block_down(0) and opened.notice != :was_set_aside
   expect Fs.files.keys().sorted() == ["{folder}/game", "{folder}/lock"]
 }
 
@@ -85,7 +85,9 @@ test "each damaged game is set aside under a name of its own" {
   for contents in damaged {
     Fs.write_file(game_path, contents)
     opened = open()
-    expect opened.is_new_game() and opened.was_set_aside and opened.store.save(with_block_down(0))
+    expect opened.is_new_game()
+      and opened.notice == :was_set_aside
+      and opened.store.save(with_block_down(0))
   }
 
   for index, contents in damaged {
@@ -99,7 +101,7 @@ test "a game that can't be read is left alone, even once it can be" {
   {
     opened = open()
     Fs.denied = []
-    expect opened.is_new_game() and not opened.was_set_aside
+    expect opened.is_new_game() and opened.notice != :was_set_aside
     expect not opened.store.save(with_block_down(1))
   }
 
@@ -113,11 +115,11 @@ test "whichever call fails as it opens, what was saved is opened or kept" {
   Fs.failing_calls = [each(0..50)]
   opened = open()
   Fs.failing_calls = []
-  expect not opened.is_second_copy
+  expect opened.notice != :second_copy
   is_saved = opened.store.save(with_block_down(1))
   expect Fs.files.any((_, contents) => contents == before)
     or is_saved and opened.app.position() == with_block_down(0)
-  expect not opened.was_set_aside or Fs.files["/state/pack4d/damaged-1"] == before
+  expect opened.notice != :was_set_aside or Fs.files["/state/pack4d/damaged-1"] == before
 }
 
 test "a second copy opens the game, but never saves, even once the first has ended" {
@@ -139,7 +141,7 @@ test "a second copy doesn't set a damaged game aside" {
   Fs.write_file(game_path, "nonsense")
   before = copy Fs.files
   second = open()
-  expect second.is_new_game() and not second.was_set_aside and not second.store.can_save()
+  expect second.is_new_game() and second.notice != :was_set_aside and not second.store.can_save()
   expect Fs.files == before
 }
 

@@ -12,6 +12,7 @@ import ./quitting
 import ./restarting
 import ./slices
 import ./space { Axis }
+import ./view_state { ViewState }
 
 // With any fewer, the largest box needs the legend's room.
 const wide_columns = 72
@@ -23,44 +24,40 @@ const muted = Style { dim: true }
 const good = Style { color: :green, bold: true }
 const bad = Style { color: :red, bold: true }
 
+const damage = "The saved game was damaged, and has been set aside."
+
 const other_copy = "Another copy was running when this one started, so this one can't save. Quit, "
   + "and use that one. If you left it with Ctrl-Z, fg brings it back."
 
 // This runs again after every key or timer, so it changes the state only inside a handler.
-pub fn show(edit app: App, effort: Size = effort_per_frame) {
+pub fn show(edit state: ViewState, effort: Size = effort_per_frame) {
   claim never uses ui.quit except [quitting.request, quitting.dialog]
   claim never uses Game.restart except [restarting.request, restarting.dialog]
 
-  keys.handle(edit app)
-  if app.game().is_thinking() and ui.every("think", 1ms) { app.think(effort, ui.elapsed()) }
+  keys.handle(edit state)
+  if state.app.game().is_thinking() and ui.every("think", 1ms) {
+    state.app.think(effort, ui.elapsed())
+  }
 
-  game = app.game()
   ui.column(padding: (1, 0), () => {
-    heading(app)
-    box_and_legend(game)
-    tray(game)
-    ui.styled_text([status(app)], wraps: false)
+    heading(state.app)
+    box_and_legend(state.app.game())
+    tray(state.app.game())
+    ui.styled_text([status(state.app)], wraps: false)
 
     // The height is fixed, so that the box doesn't jump when the words change.
-    ui.column(height: :fixed(2), () => {
-      if app.tells_of_damage {
-        ui.text("The saved game was damaged, and has been set aside.", style: bad)
-      } else if hint_text.describe(game) is some(words) {
-        ui.styled_text([words])
-      } else if app.tells_of_other_copy {
-        ui.text(other_copy, style: bad)
-      } else if not game.board.is_full() {
-        ui.text(app.puzzle().advice)
-      }
-    })
+    ui.column(height: :fixed(2), () => message(state))
   })
 
-  if app.shows_help { help.dialog(edit app) }
-  if app.asks_to_restart { restarting.dialog(edit app.asks_to_restart, edit app.game()) }
-  if app.asks_to_quit { quitting.dialog(edit app.asks_to_quit) }
+  if state.shows_help { help.dialog(edit state) }
+  match state.question {
+    some(:restart) => restarting.dialog(edit state.question, edit state.app.game())
+    some(:quit) => quitting.dialog(edit state.question)
+    none => {}
+  }
 
   // This comes after every handler, and does nothing unless one has changed the position.
-  Saves.offer(app.position())
+  Saves.offer(state.app.position())
 }
 
 fn box_and_legend(game: Game) {
@@ -140,4 +137,13 @@ fn status(app: App) -> Run {
       Run { text: "{name} overlaps {names}.", style: Style { color: :yellow } }
     }
   }
+}
+
+// There's room for one message below the status, so the most pressing comes first.
+fn message(state: ViewState) {
+  game = state.app.game()
+  if state.notice == :was_set_aside { return ui.text(damage, style: bad) }
+  if hint_text.describe(game) is some(words) { return ui.styled_text([words]) }
+  if state.notice == :second_copy { return ui.text(other_copy, style: bad) }
+  if not game.board.is_full() { ui.text(state.app.puzzle().advice) }
 }

@@ -24,7 +24,7 @@ test "filling the last box says that all are done" {
   for solved_count in 0..puzzles.all.size {
     screen = player.press("n")
     expect not screen.contains("Well packed!") and screen.count("●") == solved_count
-    for _ in player.app.puzzle().scramble {
+    for _ in 0..player.block_count() {
       _ = player.wait_for_hint()
       _ = player.press("f ")
     }

@@ -88,13 +88,13 @@ pub fn App.think(edit self, effort: Size, now: Duration) {
   @game().think(effort, @time_open(@current, now))
 }
 
-// Whether any puzzle, open or not, has a block set down or has been solved.
+// Progress is a block set down or a puzzle solved, whether or not that puzzle is open.
 pub fn App.has_progress(self) -> Bool {
   @games.any(game => game.is_solved or not game.board.placed.is_empty())
 }
 
 // Whether each puzzle has been solved.
-pub fn App.progress(self) -> List<Bool> {
+pub fn App.solved_flags(self) -> List<Bool> {
   claim result.size == @games.size and every i, game in @games { result[i] == game.is_solved }
 
   @games.map(game => game.is_solved)

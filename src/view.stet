@@ -80,14 +80,14 @@ fn heading(app: App) {
     ui.label("{size.x}×{size.y}×{size.z}×{size.w}", style: muted)
     if Saves.has_failed() { ui.label("Not saved", style: bad) }
     ui.spacer()
-    if columns >= wide_columns { progress_dots(app) } else { ui.label("? help", style: muted) }
+    if columns >= wide_columns { puzzle_dots(app) } else { ui.label("? help", style: muted) }
   }))
 }
 
 // One dot for each puzzle, which is filled in once that's solved.
-fn progress_dots(app: App) {
+fn puzzle_dots(app: App) {
   var dots = List<Run>()
-  for index, is_solved in app.progress() {
+  for index, is_solved in app.solved_flags() {
     style = if is_solved { good } else { Style { dim: index != app.current } }
     text = if index == app.current { "◉ " } else if is_solved { "● " } else { "○ " }
     dots.push(Run { text, style })
@@ -114,7 +114,7 @@ fn status(app: App) -> Run {
   game = app.game()
   board = game.board
   name = letter(game.selected)
-  if board.is_full() and app.progress().all(is_solved => is_solved) {
+  if board.is_full() and app.solved_flags().all(is_solved => is_solved) {
     return Run { text: "The box is full, and every puzzle is solved. Well packed!", style: good }
   }
 

@@ -1,9 +1,9 @@
 // The list of keys beside the box, and the page that explains the game.
 import extra/term_ui as ui
 import extra/tui { Run, Style }
-import ./keys { turn_key }
+import ./keys { slide_label, turn_key }
 import ./quitting
-import ./space { Plane }
+import ./space { Axis, Plane }
 import ./view_state { ViewState }
 
 pub const legend_columns = 22
@@ -30,6 +30,11 @@ fn line(keys: Str, meaning: Str) {
   ui.styled_text(entry(keys.pad_end(5), meaning), wraps: false)
 }
 
+fn slide_line(axis: Axis) {
+  (back, forward) = (slide_label(axis, is_backward: true), slide_label(axis, is_backward: false))
+  line("{back} {forward}", "slide along {axis.name}")
+}
+
 // Shows each plane beside the key that turns in it.
 fn turn_lines(is_backward: Bool) {
   for planes in Plane.all.chunks(3) {
@@ -41,10 +46,7 @@ fn turn_lines(is_backward: Bool) {
 pub fn legend() {
   line("Tab", "pick a block")
   line("A B…", "pick by letter")
-  line("← →", "slide along x")
-  line("↑ ↓", "slide along y")
-  line("a d", "slide along z")
-  line("w s", "slide along w")
+  for axis in Axis.all { slide_line(axis) }
   line("1…6", "turn")
   turn_lines(is_backward: false)
   line("!…^", "turn back")

@@ -66,20 +66,9 @@ fn next_step(game: Game, suggested: Suggestion) -> Text {
 
   gap = suggested.target.corner().minus(held.corner())
   slides = Axis.all.flat_map(axis => {
-    List.filled(Size(gap.along(axis).abs()), "{slide_key(axis, gap.along(axis) < 0)}")
+    List.filled(Size(gap.along(axis).abs()), "{keys.slide_label(axis, gap.along(axis) < 0)}")
   })
 
   if slides.is_empty() { return "It's there now, so set it down." }
   "Slide it with {slides.join(" ")}, or press f to move it there."
-}
-
-table slide_key(axis: Axis, is_backward: Bool) -> Char {
-  :x | true  => '←'
-  :x | false => '→'
-  :y | true  => '↑'
-  :y | false => '↓'
-  :z | true  => 'a'
-  :z | false => 'd'
-  :w | true  => 'w'
-  :w | false => 's'
 }

@@ -1,12 +1,29 @@
 // What each key does.
 import extra/term_ui as ui
+import extra/tui { Key }
 import ./autosave
 import ./game { Game }
 import ./puzzles
 import ./quitting
 import ./restarting
-import ./space { Plane, Turn }
+import ./space { Axis, Plane, Turn }
 import ./view_state { ViewState }
+
+// Each slide's key, and how the screen writes it.
+table slide_key(axis: Axis, is_backward: Bool) -> (Key, Char) {
+  :x | true  => (:left, '←')
+  :x | false => (:right, '→')
+  :y | true  => (:up, '↑')
+  :y | false => (:down, '↓')
+  :z | true  => letter_key('a')
+  :z | false => letter_key('d')
+  :w | true  => letter_key('w')
+  :w | false => letter_key('s')
+}
+
+fn letter_key(letter: Char) -> (Key, Char) { (:char(letter), letter) }
+
+pub fn slide_label(axis: Axis, is_backward: Bool) -> Char { slide_key(axis, is_backward).1 }
 
 // The backward keys are Shift and the same digit on a US keyboard.
 pub table turn_key(plane: Plane, is_backward: Bool) -> Char {
@@ -54,14 +71,13 @@ fn save_before_suspending() {
 }
 
 fn play(edit game: Game) {
-  if ui.is_pressed(:left) { game.slide(:x, is_backward: true) }
-  if ui.is_pressed(:right) { game.slide(:x, is_backward: false) }
-  if ui.is_pressed(:up) { game.slide(:y, is_backward: true) }
-  if ui.is_pressed(:down) { game.slide(:y, is_backward: false) }
-  if ui.is_pressed(:char('a')) { game.slide(:z, is_backward: true) }
-  if ui.is_pressed(:char('d')) { game.slide(:z, is_backward: false) }
-  if ui.is_pressed(:char('w')) { game.slide(:w, is_backward: true) }
-  if ui.is_pressed(:char('s')) { game.slide(:w, is_backward: false) }
+  for axis in Axis.all {
+    for is_backward in [true, false] {
+      (key, _) = slide_key(axis, is_backward)
+      if ui.is_pressed(key) { game.slide(axis, is_backward) }
+    }
+  }
+
   for turn in space.all_turns {
     if ui.is_pressed(:char(turn_key(turn.plane, turn.is_backward))) { game.turn(turn) }
   }

@@ -1,9 +1,10 @@
 // The list of keys beside the box, and the page that explains the game.
 import extra/term_ui as ui
-import extra/tui { Run, Style }
+import extra/tui { Run }
 import ./keys { slide_label, turn_key }
 import ./quitting
 import ./space { Axis, Plane }
+import ./styles { muted, strong }
 import ./view_state { ViewState }
 
 pub const legend_columns = 22
@@ -20,10 +21,7 @@ const explanation = "Fill the box with the blocks. The box has four dimensions, 
   + "Only the newest hint counts."
 
 fn entry(keys: Str, meaning: Str) -> List<Run> {
-  [
-    Run { text: keys, style: Style { bold: true } },
-    Run { text: " {meaning}", style: Style { dim: true } },
-  ]
+  [Run { text: keys, style: strong }, Run { text: " {meaning}", style: muted }]
 }
 
 fn line(keys: Str, meaning: Str) {

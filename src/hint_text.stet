@@ -1,11 +1,11 @@
 // Puts a hint into words.
-import extra/tui { Run, Style }
+import extra/tui { Run }
 import ./game { Game, Suggestion }
 import ./hint { Status, is_about, sends_away_needlessly }
 import ./keys
 import ./puzzles { letter }
-import ./slices
 import ./space { Axis }
+import ./styles { bad, line_style, warning }
 
 const admission = "Time ran out on whether it can stay. Press h to search further."
 
@@ -30,7 +30,7 @@ pub fn describe(game: Game) -> Run? {
       text += " {admission}"
     }
 
-    return Run { text, style: slices.line_style(suggested.index) }
+    return Run { text, style: line_style(suggested.index) }
   }
 
   why_no_place(asked.status)
@@ -42,12 +42,12 @@ fn why_no_place(status: Status) -> Run {
     :out_of_time => Run {
       text: "The search ran out of time, so there may or may not be a way from here. Press h to "
         + "search further.",
-      style: Style { color: :yellow },
+      style: warning,
     }
     :settled => Run {
       text: "The other blocks can't fill the space that's left, so something has to come out. "
         + "Press u to take back the last block.",
-      style: Style { color: :red, bold: true },
+      style: bad,
     }
   }
 }

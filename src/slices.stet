@@ -5,35 +5,13 @@ import ./board { Board }
 import ./game { Suggestion }
 import ./puzzles { letter }
 import ./space { Point }
-
-// One of the 256 indexed colors for each block. Each has a luminance of 0.1 to 0.3, which makes a
-// contrast of 3 to 1 with both white and black. Red is kept for trouble.
-const block_colors: List<u8> = [33, 136, 28, 200, 130, 99, 30, 126, 58, 25, 139, 60, 244, 92]
-
-// White on red, since red is too close to the blocks' luminance to be read on any of them.
-const overlap_style = Style {
-  color: :numbered(160),
-  background: :numbered(231),
-  reverse: true,
-  bold: true,
-}
-
-const muted = Style { dim: true }
+import ./styles { bad, line_style, muted, overlap_style, solid_style, strong }
 
 // The columns at the left for the labels of w. The labels of z take one row at the top.
 const label_columns = 4
 
 // Cells any taller than this only make the box harder to take in.
 const max_cell_rows = 5
-
-pub fn line_style(index: Size) -> Style {
-  Style { color: :numbered(block_colors[index]), bold: true }
-}
-
-// This is in reverse video, so that a placed block still looks solid with no colors.
-pub fn solid_style(index: Size) -> Style {
-  Style { color: :numbered(block_colors[index]), background: :numbered(16), reverse: true }
-}
 
 // `span` is the cells that are drawn, which is more than the box if the held block sticks out.
 type Layout { span: Point, cell_rows: Int, left: Int = 0, top: Int = 0 }
@@ -75,7 +53,7 @@ pub fn draw(edit frame: Frame, board: Board, selected: Size, suggested: Suggesti
   held = board.blocks[selected]
   span = span_of(board, held)
   layout = largest_layout(span, frame.columns, frame.rows) else {
-    frame.put(0, frame.rows / 2, "Make the terminal larger.", Style { bold: true })
+    frame.put(0, frame.rows / 2, "Make the terminal larger.", strong)
     return
   }
 
@@ -119,7 +97,7 @@ fn look_of(board: Board, selected: Size, suggested: Suggestion?, cell: Point) ->
 
   is_held = board.blocks[selected].cells.has(cell)
   if not cell.is_inside(board.size) {
-    return if is_held { Look { mark: '!', style: Style { color: :red, bold: true } } } else { none }
+    return if is_held { Look { mark: '!', style: bad } } else { none }
   }
 
   if suggested is some(hinted) and hinted.target.cells.has(cell) {

@@ -1,5 +1,3 @@
-import colors
-import ./contrast { shade_of }
 import ./space { Turn }
 
 fn drawn(board: Board, selected: Size, size: (Int, Int), suggested: Suggestion? = none) -> Text {
@@ -79,38 +77,10 @@ test "a frame that's too small says so" {
   expect drawn(puzzles.all[1].deal(), 0, (30, 8)).trim() == "Make the terminal larger."
 }
 
-test "every block has a color of its own" {
-  expect each(puzzles.all).scramble.size <= Set.of(block_colors).size
-}
-
-fn shade(color: tui.Color) -> colors.Color { shade_of(color) else panic("it's the terminal's") }
-
-// About 0.02 is the least that the eye can see.
-fn difference(first: colors.Color, second: colors.Color) -> F64 {
-  (a, b) = (first.to_oklab(), second.to_oklab())
-  ((a.0 - b.0).powi(2) + (a.1 - b.1).powi(2) + (a.2 - b.2).powi(2)).sqrt()
-}
-
-test "any two blocks' colors are easy to tell apart" {
-  shades = List.filled_by(block_colors.size, index => shade(line_style(index).color))
-  for index, first in shades {
-    for second in shades[..index] { expect difference(first, second) >= 0.08 }
-  }
-}
-
-// Its hue is within 20 degrees of pure red's.
-fn is_red(color: colors.Color) -> Bool {
-  (red, green, blue) = (Int(color.red()), Int(color.green()), Int(color.blue()))
-  3 * (green - blue).abs() < red - min(green, blue)
-}
-
-test "an overlap is red, and no block is" {
+test "an overlap has a style of its own" {
   var board = puzzles.all[1].deal()
   board.set_down(0)
-  crossed = look_of(board, 1, none, Point(1, 0, 0, 0)) else panic("it's in the box")
-  expect crossed.mark == '×'
-  expect is_red(shade(crossed.style.color)) or is_red(shade(crossed.style.background))
-  for index in 0..block_colors.size { expect not is_red(shade(line_style(index).color)) }
+  expect look_of(board, 1, none, Point(1, 0, 0, 0)) == Look { mark: '×', style: overlap_style }
 }
 
 test "every block fits in the room that 80 by 24 leaves, however it's turned" {

@@ -12,6 +12,7 @@ import ./quitting
 import ./restarting
 import ./slices
 import ./space { Axis }
+import ./styles { bad, good, line_style, muted, ready, solid_style, strong, warning }
 import ./view_state { ViewState }
 
 // With any fewer, the largest box needs the legend's room.
@@ -19,10 +20,6 @@ const wide_columns = 72
 
 // The search runs between keys, this many options at a time, which takes about 10 ms.
 pub const effort_per_frame = 400_000
-
-const muted = Style { dim: true }
-const good = Style { color: :green, bold: true }
-const bad = Style { color: :red, bold: true }
 
 const damage = "The saved game was damaged, and has been set aside."
 
@@ -76,7 +73,7 @@ fn box_and_legend(game: Game) {
 fn heading(app: App) {
   size = app.game().board.size
   ui.with_size(height: :fixed(1), (columns, _) => ui.row(gap: 2, () => {
-    ui.label("{app.current + 1}. {app.puzzle().title}", style: Style { bold: true })
+    ui.label("{app.current + 1}. {app.puzzle().title}", style: strong)
     ui.label("{size.x}×{size.y}×{size.z}×{size.w}", style: muted)
     if Saves.has_failed() { ui.label("Not saved", style: bad) }
     ui.spacer()
@@ -103,7 +100,7 @@ fn tray(game: Game) {
     is_placed = game.board.is_placed(index)
     runs.push(Run {
       text: if index == game.selected { "[{letter(index)}]" } else { " {letter(index)} " },
-      style: if is_placed { slices.solid_style(index) } else { slices.line_style(index) },
+      style: if is_placed { solid_style(index) } else { line_style(index) },
     })
   }
 
@@ -125,7 +122,7 @@ fn status(app: App) -> Run {
   if board.is_placed(game.selected) { return Run { text: "{name} is set down. Space lifts it." } }
   held = board.blocks[game.selected]
   match board.refusal(game.selected) {
-    none => Run { text: "{name} fits here. Space sets it down.", style: Style { color: :green } }
+    none => Run { text: "{name} fits here. Space sets it down.", style: ready }
     some(:sticks_out) => {
       axes = Axis.all.filter(axis => held.extent().along(axis) > board.size.along(axis))
       names = axes.map(axis => "{axis.name}").join(" and ")
@@ -134,7 +131,7 @@ fn status(app: App) -> Run {
     some(:overlaps) => {
       others = board.placed.filter(other => held.overlaps(board.blocks[other])).sorted()
       names = others.map(other => "{letter(other)}").join(", ")
-      Run { text: "{name} overlaps {names}.", style: Style { color: :yellow } }
+      Run { text: "{name} overlaps {names}.", style: warning }
     }
   }
 }

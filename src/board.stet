@@ -27,6 +27,7 @@ pub type Board {
   }
   // No block is listed twice, so taking back the last one leaves all the others.
   claim @placed.all_distinct(index => index)
+  // No method moves a block that's set down, so each one's own claims only say what else it keeps.
   claim every method { moves_no_placed(old self, self) }
 
 pub type Refusal = sticks_out | overlaps
@@ -202,7 +203,7 @@ pub fn Board.is_full(self) -> Bool {
 // Slides a loose block by one cell, unless it's against the wall.
 pub fn Board.slide(edit self, index: Size, axis: Axis, is_backward: Bool) {
   require index < @blocks.size
-  claim keeps_placed(old self, self) and @placed == old @placed
+  claim @placed == old @placed
   claim moves_only(old self, self, index)
 
   if @is_placed(index) { return }
@@ -213,7 +214,7 @@ pub fn Board.slide(edit self, index: Size, axis: Axis, is_backward: Bool) {
 // Turns a loose block. The walls never stop a turn, so every orientation is always within reach.
 pub fn Board.turn(edit self, index: Size, turn: Turn) {
   require index < @blocks.size
-  claim keeps_placed(old self, self) and @placed == old @placed
+  claim @placed == old @placed
   claim moves_only(old self, self, index)
 
   if @is_placed(index) { return }
@@ -232,7 +233,7 @@ pub fn Board.refusal(self, index: Size) -> Refusal? {
 
 pub fn Board.set_down(edit self, index: Size) {
   require index < @blocks.size
-  claim keeps_placed(old self, self) and @blocks == old @blocks
+  claim @blocks == old @blocks
 
   // A block can always be set down on free cells.
   claim succeeds == is_on_free_cells(old self, index)
@@ -247,9 +248,6 @@ pub fn Board.set_down(edit self, index: Size) {
 pub fn Board.lift(edit self, index: Size) {
   claim moves_nothing(old self, self)
   claim @placed == (old @placed).filter(other => other != index)
-  claim every other: Size {
-    @placed.has(other) == (other != index and (old @placed).has(other))
-  }
 
   @placed.retain(other => other != index)
 }
@@ -258,7 +256,7 @@ pub fn Board.lift(edit self, index: Size) {
 // whether the block is on those cells now.
 pub fn Board.steer(edit self, index: Size, target: Block) -> Bool {
   require index < @blocks.size
-  claim keeps_placed(old self, self) and @placed == old @placed
+  claim @placed == old @placed
   claim moves_only(old self, self, index)
   claim if result { are_on_same_cells(@blocks[index], target) }
 

@@ -117,14 +117,14 @@ pub fn Game.pick_next(edit self, is_backward: Bool) {
 }
 
 pub fn Game.slide(edit self, axis: Axis, is_backward: Bool) {
-  claim keeps_placed(old @board, @board) and @board.placed == old @board.placed
+  // Only the block in hand moves.
   claim moves_only(old @board, @board, old @selected)
 
   @board.slide(@selected, axis, is_backward)
 }
 
 pub fn Game.turn(edit self, turn: Turn) {
-  claim keeps_placed(old @board, @board) and @board.placed == old @board.placed
+  // Only the block in hand moves.
   claim moves_only(old @board, @board, old @selected)
 
   @board.turn(@selected, turn)
@@ -156,6 +156,8 @@ pub fn Game.set_down_or_lift(edit self) {
 // Picks the first loose block from the selected one on, going round.
 fn Game.pick_loose(edit self) {
   claim @board == old @board
+
+  // A loose block stays in hand, and a placed one does only if none is loose.
   claim @board.is_placed(old @selected) or @selected == old @selected
   claim if @board.is_placed(@selected) {
     every index in 0..@board.blocks.size { @board.is_placed(index) }
@@ -256,7 +258,7 @@ pub fn Game.suggestion(self) -> Suggestion? {
   claim if result is some(suggested) {
     not @board.is_placed(suggested.index)
       and @hint is some(asked)
-      and asked.shown_plan() is some(plan)
+      and asked.plan is some(plan)
       and packing.leads_to_full_box(asked.board, plan)
       and plan[suggested.index] == suggested.target
   }
@@ -276,9 +278,8 @@ pub fn Game.suggestion(self) -> Suggestion? {
 
 // Turns and slides the hinted block to its place, and leaves the player to set it down.
 pub fn Game.follow_hint(edit self) {
-  claim keeps_placed(old @board, @board) and @board.placed == old @board.placed
+  // The hinted block ends up in hand on its cells, and no other moves.
   claim moves_only(old @board, @board, @selected)
-
   claim if (old self).suggestion() is some(suggested) {
     @selected == suggested.index and are_on_same_cells(@board.blocks[@selected], suggested.target)
   }

@@ -34,8 +34,8 @@ Playing:
 The screen:
 - The part of a block that sticks out is drawn outside the box and marked with `!`, and the picture
   zooms out if it needs the room.
-- A cell where blocks overlap is white on red, whichever blocks they are. The status names the
-  overlapped blocks in the order of their letters.
+- No two blocks' colors are close, and none is red. A cell where blocks overlap is white on red, and
+  the status names the overlapped blocks in the order of their letters.
 - A terminal that has only sixteen colors gets the nearest of its own, so some blocks share one, and
   their contrast is up to the terminal. With no colors, placed blocks are in reverse video.
 - Behind a question, the whole screen is dimmed.

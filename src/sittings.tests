@@ -63,6 +63,18 @@ fn saved_bytes() -> List<u8> { read_file_bytes(game_path) else panic("nothing is
 
 fn saved_game() -> App { save_format.decode(saved_bytes()) else panic("it's damaged") }
 
+const readme: [u8] = embed "../README.md"
+
+test "the first puzzle goes as README.md shows" with scenarios {
+  on_new_machine(() => {
+    sitting = sit_down()
+    picture = sitting.press(" ").lines().map(line => line.trim_end()).join("\n")
+    expect readme.contains("```\n{picture}\n```")
+    won = "The box is full! Press n for the next puzzle."
+    expect sitting.press("{right} d ").contains(won) and readme.contains(won)
+  })
+}
+
 test "however the program ends, the game comes back" with scenarios {
   on_new_machine(() => {
     first = sit_down()

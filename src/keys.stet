@@ -1,6 +1,6 @@
 // What each key does.
 import extra/term_ui as ui
-import extra/tui { Key }
+import extra/tui { Event, Key }
 import ./autosave
 import ./game { Game }
 import ./puzzles
@@ -42,8 +42,13 @@ pub table turn_key(plane: Plane, is_backward: Bool) -> Char {
 }
 
 pub fn handle(edit state: ViewState) {
-  dismiss_damage_at_any_key(edit state)
-  save_before_suspending()
+  // These share one hook, since each hook makes every key slower. The key is then passed on.
+  ui.intercept_keys(event => {
+    state.dismiss_damage()
+    save_before_suspending(event)
+    false
+  })
+
   play(edit state.app.game())
   if ui.is_pressed(:char('h')) { state.app.ask_for_hint(ui.elapsed()) }
   if ui.is_pressed(:char('n')) { state.app.open_next(is_backward: false, now: ui.elapsed()) }
@@ -53,21 +58,9 @@ pub fn handle(edit state: ViewState) {
   if ui.is_pressed(:char('q')) { quitting.request(edit state) }
 }
 
-// The words about damage hide the advice and any hint, so they last only until the first key. That
-// key still does its usual job.
-fn dismiss_damage_at_any_key(edit state: ViewState) {
-  ui.intercept_keys(_ => {
-    if state.notice == :was_set_aside { state.notice = none }
-    false
-  })
-}
-
-// Nothing can be saved while the program is suspended. Ctrl-Z is passed on, and suspends it.
-fn save_before_suspending() {
-  ui.intercept_keys(event => {
-    if event is :key(:char('z'), :ctrl) { autosave.catch_up() }
-    false
-  })
+// Nothing can be saved while the program is suspended.
+fn save_before_suspending(event: Event) {
+  if event is :key(:char('z'), :ctrl) { autosave.catch_up() }
 }
 
 fn play(edit game: Game) {

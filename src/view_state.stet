@@ -11,3 +11,9 @@ pub fn ViewState.new(app: App, notice: Notice? = none) -> ViewState {
 
   ViewState { app, notice, shows_help: false, question: none }
 }
+
+// The words about damage hide the advice and any hint, so they last only until the first key. Those
+// about another copy stay, since they're true for the whole sitting.
+pub fn ViewState.dismiss_damage(edit self) {
+  if @notice == :was_set_aside { @notice = none }
+}
